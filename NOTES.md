@@ -1,0 +1,21 @@
+# Notes
+
+## Open questions
+- Does reversing a section also turn each element around? Here it only reverses their order. Every
+  built-in magnet is the same from both ends, so this matters only for a `matrix` element.
+- Is one transverse plane enough? The spec speaks of "position and angle", so a file describes one
+  plane, at the design energy.
+- Should each copy of a repeated adjustable magnet have its own setting? Here the copies share one,
+  as magnets on one power supply do. Magnets that are set apart need different names.
+
+## Rules that must always hold
+1. The expanded elements add up to my line's length, to the micrometer, before and after monitors
+   are placed.
+2. The beam meets the elements in the order I described, also inside repeated and reversed
+   sections, and their matrices are applied in that order.
+3. No combined matrix swallows a magnet that I can adjust, or a monitor.
+4. A monitor ends up exactly where I asked, or I'm told why it can't. Placing it never moves or
+   cuts a magnet.
+5. The program is as short as it can be: each fixed stretch is a single matrix.
+6. The short program predicts what I'd get by following the beam through every element, and no
+   setting changes a reading upstream of its magnet.
