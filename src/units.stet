@@ -1,0 +1,70 @@
+// Reads and prints quantities. Lengths along the line are whole micrometers, so that they add up
+// exactly. Everything else is a float, in meters and radians.
+import math { pi }
+import printf
+
+pub type Micrometers = Int where it >= 0
+
+type Meters = Decimal(6)
+type Centimeters = Decimal(4)
+type Millimeters = Decimal(3)
+type Whole = Decimal(0)
+
+// Reads a length such as "1.5m" or "300mm". It's never rounded, so a fraction of a micrometer gives
+// none.
+pub fn read_length(text: Str) -> Micrometers? {
+  if text.strip_suffix("um") is some(number) { return exactly<Whole>(number) }
+  if text.strip_suffix("mm") is some(number) { return exactly<Millimeters>(number) }
+  if text.strip_suffix("cm") is some(number) { return exactly<Centimeters>(number) }
+  exactly<Meters>(try text.strip_suffix("m"))
+}
+
+// The last decimal place of `Unit` is a micrometer.
+fn exactly<Unit: Decimal>(number: Str) -> Micrometers? {
+  length = try Unit.read(number)
+  Micrometers.of(length.units)
+}
+
+pub fn in_meters(length: Micrometers) -> F64 { F64(length) / 1e6 }
+
+// Prints a length in meters, with all six decimal places and no unit.
+pub fn meters_text(length: Micrometers) -> Text { Meters.units(length).text() }
+
+// What a float can measure. An offset is a distance across the line.
+pub table Quantity | description: Str {
+  number           | "a plain number, such as -0.8"
+  angle            | "an angle in rad, mrad, urad or deg, such as 0.5mrad"
+  offset           | "a distance in m, cm, mm or um, such as 1.5mm"
+}
+
+// Returns how many meters or radians the unit is, or none if it doesn't suit the quantity.
+table scale(quantity: Quantity, unit: Str) -> F64? {
+  :number | ""     => 1.0
+  :angle  | "rad"  => 1.0
+  :angle  | "mrad" => 1e-3
+  :angle  | "urad" => 1e-6
+  :angle  | "deg"  => pi / 180.0
+  :offset | "m"    => 1.0
+  :offset | "cm"   => 1e-2
+  :offset | "mm"   => 1e-3
+  :offset | "um"   => 1e-6
+  _       | _      => none
+}
+
+pub fn Quantity.read(self, text: Str) -> F64? {
+  unit_start = (try text.bytes.find_last_where(byte => not byte.is_letter())) + 1
+  (try text[..unit_start].to_float()) * (try scale(self, text[unit_start..]))
+}
+
+// Prints a value in meters or radians to nine digits, in a form that `read` accepts.
+pub fn Quantity.show(self, value: F64) -> Text {
+  match self {
+    :number => nine_digits(value)
+    :angle => "{nine_digits(value)}rad"
+    :offset => "{nine_digits(value)}m"
+  }
+}
+
+fn nine_digits(value: F64) -> Text {
+  if value == 0.0 { "0" } else { printf.format_double(value, 'g', 9) }  // Never print "-0".
+}
