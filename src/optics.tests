@@ -1,0 +1,56 @@
+import math { pi }
+
+// Small whole numbers multiply and add without rounding.
+fn whole_transfer(entries: [i8; 6]) -> Transfer {
+  [r11, r12, r21, r22, position, angle] = entries
+  shift = Beam { position: F64(position), angle: F64(angle) }
+  Transfer { r11: F64(r11), r12: F64(r12), r21: F64(r21), r22: F64(r22), shift }
+}
+
+test "a combined transfer acts as the first and then the second" (
+  a: [i8; 6],
+  b: [i8; 6],
+  position: i8,
+  angle: i8,
+) {
+  (first, second) = (whole_transfer(a), whole_transfer(b))
+  beam = Beam { position: F64(position), angle: F64(angle) }
+  expect first.then(second).apply(beam) == second.apply(first.apply(beam))
+}
+
+fn Transfer.has_matrix(self, expected: [F64; 4]) -> Bool {
+  entries = [@r11, @r12, @r21, @r22]
+  [0, 1, 2, 3].all(i => entries[i].is_near(expected[i], 1e-12))
+}
+
+test "a lens brings a parallel beam to the axis at its focal length" {
+  expect lens(0.25).then(drift(4.0)).apply(Beam { position: 1.0 }) == Beam { angle: -0.25 }
+}
+
+test "a kicker kicks at its middle" {
+  expect kicker(2.0, 0.5) == drift(1.0).then(kicker(0.0, 0.5)).then(drift(1.0))
+  expect kicker(2.0, 0.5).apply(Beam {}) == Beam { position: 0.5, angle: 0.5 }
+}
+
+test "a quadrupole solves x'' = -kx" {
+  k = each(-2.0, -1e-30, 0.0, 1e-30, 0.3, 5.0)
+  step = 1e-4
+  var position = 1.0, angle = -0.5
+  for _ in 0..10_000 {
+    position += angle * step / 2.0
+    angle -= k * position * step
+    position += angle * step / 2.0
+  }
+
+  beam = quadrupole(1.0, k).apply(Beam { position: 1.0, angle: -0.5 })
+  expect beam.position.is_near(position, 1e-7) and beam.angle.is_near(angle, 1e-7)
+}
+
+test "bends have their textbook matrices" {
+  // A quarter of a circle of radius 2.
+  expect bend(pi, pi / 2.0, 0.0).has_matrix([0.0, 2.0, -0.5, 0.0])
+
+  // A rectangular magnet acts as a drift of its radius times the sine of its angle.
+  expect bend(pi, pi / 6.0, pi / 12.0).has_matrix([1.0, 3.0, 0.0, 1.0])
+  expect bend(2.0, 0.0, 0.3) == drift(2.0)
+}
