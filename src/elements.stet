@@ -1,0 +1,34 @@
+// The parts that a beamline is made of.
+import ./optics { Transfer }
+import ./units { Micrometers, Quantity }
+
+// The magnets that have a single strength, which operators may be allowed to adjust.
+pub table Family | parameter: Str | quantity: Quantity {
+  quad           | "k"            | :number
+  lens           | "power"        | :number
+  kicker         | "kick"         | :angle
+}
+
+pub fn Family.transfer(self, length: Micrometers, strength: F64) -> Transfer {
+  match self {
+    :quad => optics.quadrupole(units.in_meters(length), strength)
+    :lens => optics.lens(strength)
+    :kicker => optics.kicker(units.in_meters(length), strength)
+  }
+}
+
+// An adjustable magnet, and its strength when no setting is given.
+pub data Knob { family: Family, nominal: F64 }
+
+pub type Kind = drift | monitor | fixed(Transfer) | adjustable(Knob)
+
+pub data Definition { name: Text, length: Micrometers, kind: Kind }
+
+// The copies of an element share one definition, so each takes only a pointer in an expanded line.
+pub type Element = Frozen<Definition>
+
+pub fn element(name: Str, length: Micrometers, kind: Kind) -> Element {
+  Frozen.of(Definition { name, length, kind })
+}
+
+pub spec fn total_length(elements: [Element]) -> Int { elements.sum(item => item.length) }
