@@ -1,0 +1,55 @@
+// The `key=value` pairs that follow a name in a beamline file.
+import scan { Scanner }
+import ./units { Micrometers, Quantity }
+
+const key_bytes = ascii_set_where(c => c is 'a'..='z' | 'A'..='Z' | '0'..='9' | '_')
+const value_ends = ascii_set(" \t\r\n()#")
+
+// Each pair is removed as it's used, so that `finish` can refuse those that nothing asked for.
+pub type Attributes { start: Scanner, unused: List<Attribute> }
+
+data Attribute { key: Text, value: Text, offset: Size }
+
+pub fn read(edit input: Scanner) -> Attributes {
+  var found = Attributes { start: input, unused: [] }
+  loop {
+    // A word with no `=` after it begins the next statement, so look ahead in a copy.
+    var ahead = copy input
+    _ = ahead.skip_to_token()
+    offset = ahead.offset()
+    key = ahead.eat_while(key_bytes)
+    if key.is_empty() or not ahead.eat_token("=") { return found }
+    if found.has(key) { fail input.error_at(offset, "{key} is given twice") }
+
+    _ = ahead.skip_to_token()
+    found.unused.push(Attribute { key, value: ahead.eat_until_one_of(value_ends), offset })
+    input = ahead
+  }
+}
+
+pub fn Attributes.has(self, key: Str) -> Bool { @unused.any(pair => pair.key == key) }
+
+pub fn Attributes.length(edit self, key: Str) -> Micrometers {
+  pair = @remove(key)
+  units.read_length(pair.value) else fail @start.error_at(
+    pair.offset,
+    "{key} must be 0 or more whole micrometers, written in m, cm, mm or um, such as 1.5m",
+  )
+}
+
+pub fn Attributes.float(edit self, key: Str, quantity: Quantity) -> F64 {
+  pair = @remove(key)
+  quantity.read(pair.value)
+    else fail @start.error_at(pair.offset, "{key} must be {quantity.description}")
+}
+
+pub fn Attributes.finish(self, keyword: Str) {
+  if @unused.first() is some(pair) {
+    fail @start.error_at(pair.offset, "a {keyword} has no {pair.key}")
+  }
+}
+
+fn Attributes.remove(edit self, key: Str) -> Attribute {
+  index = @unused.find_where(pair => pair.key == key) else fail @start.error("{key}= is missing")
+  @unused.remove(index)
+}

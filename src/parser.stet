@@ -1,0 +1,175 @@
+// Reads a beamline file. A name has to be defined before it's used, so no line can contain itself.
+//
+//     statement = ["adjustable"] KIND NAME {KEY "=" VALUE}
+//               | ("line" | "beamline") NAME ["length" "=" VALUE] group
+//     group     = "(" item {item} ")"
+//     item      = NAME | group | "-" item | COUNT "*" item
+import scan { Scanner }
+import ./attributes { Attributes }
+import ./elements { Element, Family, Knob, element }
+import ./optics { Transfer }
+import ./sections { Section, Times }
+import ./units { Micrometers }
+
+const digits = ascii_set("0123456789")
+const name_bytes = ascii_set_where(c => c is 'a'..='z' | 'A'..='Z' | '0'..='9' | '_' | '.')
+
+pub data Beamline { name: Text, section: Section }
+
+type Parser {
+  input: Scanner,
+  defined: Map<Text, Section> = Map(),
+  beamline: (Text, Section)? = none,
+}
+
+pub fn parse(text: Str) -> Beamline {
+  var parser = Parser { input: scan.new(text.trim_prefix("\u{feff}"), scan.Comments { line: "#" }) }
+  while parser.input.skip_to_token() is not none { parser.statement() }
+
+  (name, section) = parser.beamline
+    else fail parser.input.error("the file needs a beamline, such as: beamline main (A B C)")
+  Beamline { name, section }
+}
+
+fn Parser.statement(edit self) {
+  start = @next_offset()
+  is_adjustable = @input.eat_keyword("adjustable", name_bytes)
+  keyword = @input.eat_word(name_bytes)
+  subject = subject_of(keyword) else fail @input.error_at(
+    start,
+    "expected drift, quad, lens, kicker, bend, matrix, monitor, line or beamline",
+  )
+
+  if is_adjustable and subject is not :magnet(_) {
+    fail @input.error_at(start, "only a quad, a lens or a kicker can be adjustable")
+  }
+
+  name = @new_name()
+  var given = attributes.read(edit @input)
+  section = match subject {
+    :drift => sections.single(element(name, given.length("length"), :drift))
+    :monitor => sections.single(element(name, 0, :monitor))
+    :magnet(family) => sections.single(magnet(name, family, is_adjustable, edit given))
+    :bend => sections.single(@bend(name, start, edit given))
+    :matrix => sections.single(matrix(name, edit given))
+    :line | :beamline => @line(name, start, edit given)
+  }
+
+  given.finish(keyword)
+  if subject is :beamline {
+    if @beamline is not none {
+      fail @input.error_at(start, "a file can have only one beamline")
+    }
+
+    @beamline = (name, section)
+  }
+
+  @defined[name] = section
+}
+
+// What a statement defines.
+type Subject = drift | monitor | magnet(Family) | bend | matrix | line | beamline
+
+fn subject_of(keyword: Str) -> Subject? {
+  match keyword {
+    "drift" => :drift
+    "monitor" => :monitor
+    "bend" => :bend
+    "matrix" => :matrix
+    "line" => :line
+    "beamline" => :beamline
+    else => :magnet(try Family.from_name(keyword))
+  }
+}
+
+fn magnet(name: Str, family: Family, is_adjustable: Bool, edit given: Attributes) -> Element {
+  length: Micrometers = if family is :lens { 0 } else { given.length("length") }
+  strength = given.float(family.parameter, family.quantity)
+  if is_adjustable {
+    return element(name, length, :adjustable(Knob { family, nominal: strength }))
+  }
+
+  element(name, length, :fixed(family.transfer(length, strength)))
+}
+
+fn Parser.bend(self, name: Str, start: Size, edit given: Attributes) -> Element {
+  length = given.length("length")
+  if length == 0 { fail @input.error_at(start, "a bend's length can't be 0") }
+  angle = given.float("angle", :angle)
+  edge = if given.has("edge") { given.float("edge", :angle) } else { 0.0 }
+  element(name, length, :fixed(optics.bend(units.in_meters(length), angle, edge)))
+}
+
+fn matrix(name: Str, edit given: Attributes) -> Element {
+  length = given.length("length")
+  transfer = Transfer {
+    r11: given.float("r11", :number),
+    r12: given.float("r12", :number),
+    r21: given.float("r21", :number),
+    r22: given.float("r22", :number),
+  }
+
+  element(name, length, :fixed(transfer))
+}
+
+fn Parser.line(edit self, name: Str, start: Size, edit given: Attributes) -> Section {
+  @input.expect_token("(")
+  section = @group() catch sections.TooLarge(e) { fail @input.error_at(start, e.message) }
+  if given.has("length") {
+    declared = given.length("length")
+    if declared != section.length {
+      fail @input.error_at(
+        start,
+        "{name} is declared as {units.meters_text(declared)} m, "
+          + "but its elements add up to {units.meters_text(section.length)} m",
+      )
+    }
+  }
+
+  section
+}
+
+// Reads what follows an opening parenthesis.
+fn Parser.group(edit self) -> Section {
+  var parts: List<Section> = [@item()]
+  while not @input.eat_token(")") { parts.push(@item()) }
+  sections.sequence(parts)
+}
+
+fn Parser.item(edit self) -> Section {
+  max_depth 1000
+
+  start = @next_offset()
+  if @input.is_at_end() { fail @input.error("a ) is missing") }
+  if @input.eat("(") { return @group() }
+  if @input.eat("-") { return @item().reversed() }
+
+  count = @input.eat_while(digits)
+  if not count.is_empty() {
+    number = count.to_int() else fail sections.TooLarge.count
+    times = Times.of(number) else fail @input.error_at(start, "a repeat count must be 1 or more")
+    @input.expect_token("*")
+    return @item().repeated(times)
+  }
+
+  name = @input.eat_while(name_bytes)
+  if name.is_empty() { fail @input.error("expected a name, a repeat count, - or (") }
+  @defined.get(name) else fail @input.error_at(start, "{name} isn't defined above")
+}
+
+fn Parser.new_name(edit self) -> Text {
+  start = @next_offset()
+  name = @input.eat_while(name_bytes)
+  if name.is_empty() or not name[0].is_letter() {
+    fail @input.error_at(start, "expected a name that starts with a letter")
+  }
+
+  if @defined.has(name) { fail @input.error_at(start, "{name} is already defined") }
+  name
+}
+
+// Skips to the next token, and returns where it starts.
+fn Parser.next_offset(edit self) -> Size {
+  _ = @input.skip_to_token()
+  @input.offset()
+}

@@ -1,0 +1,64 @@
+const abc = "drift a length=1m drift b length=2mm drift c length=3um\n"
+
+fn spelled(text: Str) -> Text {
+  parse(abc + text).section.expand().map(item => item.name).join("")
+}
+
+fn defined(statement: Str) -> Element { parse("{statement} beamline main (x)").section.expand()[0] }
+
+fn refusal(text: Str) -> Text {
+  _ = parse(abc + text) catch scan.ParseError(e) { return "{e.line}:{e.column}: {e.message}" }
+  "accepted"
+}
+
+test "sections nest, repeat and reverse" {
+  expect spelled("beamline main (a 2*b c)") == "abbc"
+  expect spelled("line cell (a b) beamline main (2*cell -cell -2*(c -cell))") == "ababbaabcabc"
+  expect spelled("beamline main ( # a comment\r\n --(a b)\r\n 2 * 2*c)") == "abcccc"
+}
+
+test "each kind of element is read" {
+  expect defined("\u{feff}drift x length = 2m") == element("x", 2_000_000, :drift)
+  expect defined("monitor x") == element("x", 0, :monitor)
+  expect defined("quad x k=-2 length=50cm").kind == :fixed(optics.quadrupole(0.5, -2.0))
+  expect defined("lens x power=2") == element("x", 0, :fixed(Transfer { r21: -2.0 }))
+  expect defined("kicker x length=1m kick=2rad").kind == :fixed(optics.kicker(1.0, 2.0))
+  expect defined("bend x length=2m angle=1rad").kind == :fixed(optics.bend(2.0, 1.0, 0.0))
+  expect defined("bend x length=2m angle=1rad edge=0.5rad").kind
+    == :fixed(optics.bend(2.0, 1.0, 0.5))
+  expect defined("matrix x length=5um r11=1 r12=2 r21=3 r22=4")
+    == element("x", 5, :fixed(Transfer { r11: 1.0, r12: 2.0, r21: 3.0, r22: 4.0 }))
+  expect defined("adjustable quad x length=1mm k=3")
+    == element("x", 1000, :adjustable(Knob { family: :quad, nominal: 3.0 }))
+}
+
+test "a declared length has to be right to the micrometer" {
+  expect refusal("beamline main length=2.004006m (2*(a b c))") == "accepted"
+  expect refusal("{each("line", "beamline")} x length=2.004007m (2*(a b c))")
+    == "2:1: x is declared as 2.004007 m, but its elements add up to 2.004006 m"
+}
+
+test "a mistake in a definition is reported with its place" {
+  expect refusal("sextupole x").starts_with("2:1: expected drift, quad")
+  expect refusal("drift 1x") == "2:7: expected a name that starts with a letter"
+  expect refusal("monitor a") == "2:9: a is already defined"
+  expect refusal("quad x length=1m") == "2:7: k= is missing"
+  expect refusal("lens x power=1 power=2") == "2:16: power is given twice"
+  expect refusal("lens x power=1 length=1m") == "2:16: a lens has no length"
+  expect refusal("drift x length=0.5um").starts_with("2:9: length must be 0 or more whole micro")
+  expect refusal("kicker x length=0m kick=1").starts_with("2:20: kick must be an angle in rad")
+  expect refusal("bend x length=0m angle=1deg") == "2:1: a bend's length can't be 0"
+  expect refusal("adjustable monitor x") == "2:1: only a quad, a lens or a kicker can be adjustable"
+}
+
+test "a mistake in a line is reported with its place" {
+  expect refusal("line x (a x)") == "2:11: x isn't defined above"
+  expect refusal("line x ()") == "2:9: expected a name, a repeat count, - or ("
+  expect refusal("line x (a") == "2:10: a ) is missing"
+  expect refusal("line x (0*a)") == "2:9: a repeat count must be 1 or more"
+  expect refusal("line x (10000000000000*a)").contains("too long")
+  expect refusal("line x (99999999999999999999*c)").contains("too many elements")
+  expect refusal("line x (a)").starts_with("2:11: the file needs a beamline")
+  expect refusal("beamline x (a)\nbeamline y (a)") == "3:1: a file can have only one beamline"
+  expect parse("line x " + "(".repeat(5000)) fails TooDeep {}
+}
