@@ -3,6 +3,8 @@ import cli
 import io
 import scan
 import system
+import ./compiler
+import ./monitors
 import ./parser
 import ./report
 
@@ -15,7 +17,7 @@ Command is cli.Cli
 fn run(command: Command) -> Text {
   :expand(file) = command
   beamline = read_beamline(file)
-  report.layout(beamline.name, beamline.section.expand())
+  report.layout(beamline.name, compiler.lay_out(beamline))
 }
 
 // Something is wrong with what the file says.
@@ -44,6 +46,7 @@ fn main() -> u8 {
   output = run(command) catch failure {
     return match failure {
       InvalidFile(e) => report_error(1, e.message)
+      monitors.Misplaced(e) => report_error(1, e.message())
       io.Error(e) => report_error(2, "{e}")
     }
   }

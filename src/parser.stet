@@ -7,6 +7,7 @@
 import scan { Scanner }
 import ./attributes { Attributes }
 import ./elements { Element, Family, Knob, element }
+import ./monitors { Request }
 import ./optics { Transfer }
 import ./sections { Section, Times }
 import ./units { Micrometers }
@@ -14,11 +15,12 @@ import ./units { Micrometers }
 const digits = ascii_set("0123456789")
 const name_bytes = ascii_set_where(c => c is 'a'..='z' | 'A'..='Z' | '0'..='9' | '_' | '.')
 
-pub data Beamline { name: Text, section: Section }
+pub data Beamline { name: Text, section: Section, requests: List<Request> }
 
 type Parser {
   input: Scanner,
   defined: Map<Text, Section> = Map(),
+  requests: Map<Text, Request> = Map(),
   beamline: (Text, Section)? = none,
 }
 
@@ -28,7 +30,7 @@ pub fn parse(text: Str) -> Beamline {
 
   (name, section) = parser.beamline
     else fail parser.input.error("the file needs a beamline, such as: beamline main (A B C)")
-  Beamline { name, section }
+  Beamline { name, section, requests: parser.requests.values() }
 }
 
 fn Parser.statement(edit self) {
@@ -48,6 +50,10 @@ fn Parser.statement(edit self) {
   var given = attributes.read(edit @input)
   section = match subject {
     :drift => sections.single(element(name, given.length("length"), :drift))
+    :monitor if given.has("at") => {
+      @requests[name] = Request { name, at: given.length("at") }
+      return given.finish(keyword)
+    }
     :monitor => sections.single(element(name, 0, :monitor))
     :magnet(family) => sections.single(magnet(name, family, is_adjustable, edit given))
     :bend => sections.single(@bend(name, start, edit given))
@@ -154,6 +160,10 @@ fn Parser.item(edit self) -> Section {
 
   name = @input.eat_while(name_bytes)
   if name.is_empty() { fail @input.error("expected a name, a repeat count, - or (") }
+  if @requests.has(name) {
+    fail @input.error_at(start, "{name} is placed by its at=, so it can't also be in a line")
+  }
+
   @defined.get(name) else fail @input.error_at(start, "{name} isn't defined above")
 }
 
@@ -164,7 +174,10 @@ fn Parser.new_name(edit self) -> Text {
     fail @input.error_at(start, "expected a name that starts with a letter")
   }
 
-  if @defined.has(name) { fail @input.error_at(start, "{name} is already defined") }
+  if @defined.has(name) or @requests.has(name) {
+    fail @input.error_at(start, "{name} is already defined")
+  }
+
   name
 }
 

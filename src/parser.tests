@@ -62,3 +62,11 @@ test "a mistake in a line is reported with its place" {
   expect refusal("beamline x (a)\nbeamline y (a)") == "3:1: a file can have only one beamline"
   expect parse("line x " + "(".repeat(5000)) fails TooDeep {}
 }
+
+test "a monitor with a distance is a request, and not a part of a line" {
+  expect parse("{abc} beamline x (a) monitor m at=2mm").requests
+    == [Request { name: "m", at: 2000 }]
+  expect refusal("monitor m at=0m line x (m)").starts_with("2:25: m is placed by its at=")
+  expect refusal("monitor m at=0m monitor m") == "2:25: m is already defined"
+  expect refusal("monitor m at=0m k=1") == "2:17: a monitor has no k"
+}
