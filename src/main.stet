@@ -10,14 +10,22 @@ import ./report
 
 // Compiles a beamline to transfer maps, and predicts what its monitors read. FILE may be -.
 type Command =
-  | expand(file: cli.FileOrDash)  // list the elements in the order that the beam meets them
+  | expand(file: cli.FileOrDash)   // list the elements in the order that the beam meets them
+  | compile(file: cli.FileOrDash)  // print the reduced program
 
 Command is cli.Cli
 
 fn run(command: Command) -> Text {
-  :expand(file) = command
-  beamline = read_beamline(file)
-  report.layout(beamline.name, compiler.lay_out(beamline))
+  match command {
+    :expand(file) => {
+      beamline = read_beamline(file)
+      report.expanded(beamline.name, compiler.lay_out(beamline))
+    }
+    :compile(file) => {
+      beamline = read_beamline(file)
+      report.reduced(beamline.name, compiler.compile(beamline))
+    }
+  }
 }
 
 // Something is wrong with what the file says.
@@ -47,6 +55,7 @@ fn main() -> u8 {
     return match failure {
       InvalidFile(e) => report_error(1, e.message)
       monitors.Misplaced(e) => report_error(1, e.message())
+      compiler.Overflow(e) => report_error(1, e.message())
       io.Error(e) => report_error(2, "{e}")
     }
   }

@@ -1,9 +1,11 @@
 // What the commands print.
 import ./elements { Element, Kind }
-import ./units { Micrometers, meters_text }
+import ./optics { Beam, Transfer }
+import ./steps { Step }
+import ./units { Micrometers, Quantity, meters_text }
 
 // Lists every element, in the order that the beam meets them.
-pub fn layout(name: Str, line: [Element]) -> Text {
+pub fn expanded(name: Str, line: [Element]) -> Text {
   listing(
     "{name}: {line.size.with_noun("element", "elements")}",
     line,
@@ -17,6 +19,55 @@ table role(kind: Kind) -> Str {
   :monitor       => "monitor"
   :fixed(_)      => "fixed"
   :adjustable(_) => "adjustable"
+}
+
+pub fn reduced(name: Str, program: [Step]) -> Text {
+  element_count = program.sum(step => step.elements.size).with_noun("element", "elements")
+  var labels = Labels(program)
+  listing(
+    "{name}: {element_count} in {program.size.with_noun("step", "steps")}",
+    program,
+    step => step.length(),
+    step => match step.action {
+      :map(transfer) => "map     {matrix_text(transfer)}  # {summary(step.elements)}"
+      :adjust(knob) => "adjust  {step.name()}  # {knob.family.name}, "
+        + "nominal {knob.family.parameter}={knob.family.quantity.show(knob.nominal)}"
+      :read => "read    {labels.next(step.name())}"
+    },
+  )
+}
+
+fn matrix_text(transfer: Transfer) -> Text {
+  Transfer { r11, r12, r21, r22, shift } = transfer
+  matrix = "[{number(r11)} {number(r12)}; {number(r21)} {number(r22)}]"
+  if shift == Beam {} { return matrix }
+  "{matrix} + [{number(shift.position)}; {number(shift.angle)}]"
+}
+
+fn number(value: F64) -> Text { Quantity.number.show(value) }
+
+// Names the elements of a stretch, or just its ends if it's long.
+fn summary(run: [Element]) -> Text {
+  if run.size <= 4 { return run.map(item => item.name).join(" ") }
+  "{run[0].name} ... {run[run.size - 1].name}, {run.size.with_commas()} elements"
+}
+
+// Tells the copies of a repeated monitor apart, as M[1], M[2] and so on, in beam order.
+type Labels { totals: Map<Text, Int>, seen: Map<Text, Int> = Map() }
+
+fn Labels.new(program: [Step]) -> Labels {
+  var totals = Map<Text, Int>()
+  for step in program {
+    if step.action is :read { totals.increment(step.name()) }
+  }
+
+  Labels { totals }
+}
+
+fn Labels.next(edit self, monitor: Str) -> Text {
+  if @totals[monitor] == 1 { return monitor }
+  @seen.increment(monitor)
+  "{monitor}[{@seen[monitor]}]"
 }
 
 // Prints a row for each of some items that lie end to end, with where it starts and ends.
