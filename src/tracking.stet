@@ -1,0 +1,95 @@
+// Runs a reduced program, to predict what the monitors read.
+import ./optics { Beam }
+import ./steps { Step }
+import ./units { Micrometers, meters_text }
+
+// The strengths that the operator chose, by magnet. The other magnets keep their nominal ones.
+pub type Settings = Map<Text, F64>
+
+pub data Reading { monitor: Text, at: Micrometers, beam: Beam }
+
+pub fn Reading.millimeters(self) -> F64 { @beam.position * 1000.0 }
+pub fn Reading.milliradians(self) -> F64 { @beam.angle * 1000.0 }
+
+// A reading doesn't fit in floats.
+pub data Overflow { monitor: Text, at: Micrometers }
+
+pub fn Overflow.message(self) -> Text {
+  "the reading of {@monitor} at {meters_text(@at)} m is too large to compute"
+}
+
+pub fn predict(program: [Step], settings: Settings, incoming: Beam) -> List<Reading> {
+  claim if succeeds {
+    identical(result.map(reading => reading.beam), monitored(program, settings, incoming))
+  }
+
+  // Each monitor gives one reading, in order.
+  claim if succeeds {
+    result.map(reading => reading.monitor) == monitor_names(program)
+  }
+
+  var readings = List<Reading>(), beam = incoming, at: Micrometers = 0
+  for index, step in program {
+    invariant identical(beam, beam_after(program[..index], settings, incoming))
+    invariant identical(
+      readings.map(reading => reading.beam),
+      monitored(program[..index], settings, incoming),
+    )
+    invariant readings.map(reading => reading.monitor) == monitor_names(program[..index])
+
+    beam = advance(beam, step, settings)
+    at += step.length()
+    if step.action is :read {
+      reading = Reading { monitor: step.name(), at, beam }
+      if not (reading.millimeters().is_finite() and reading.milliradians().is_finite()) {
+        fail Overflow { monitor: step.name(), at }
+      }
+
+      readings.push(reading)
+    }
+  }
+
+  readings
+}
+
+fn advance(beam: Beam, step: Step, settings: Settings) -> Beam {
+  match step.action {
+    :map(transfer) => transfer.apply(beam)
+    :adjust(knob) => {
+      strength = settings.get(step.name()) else knob.nominal
+      knob.family.transfer(step.length(), strength).apply(beam)
+    }
+    :read => beam
+  }
+}
+
+spec fn beam_after(program: [Step], settings: Settings, incoming: Beam) -> Beam {
+  last = program.last() else return incoming
+  advance(beam_after(program[..program.size - 1], settings, incoming), last, settings)
+}
+
+// The beam at each monitor, which has been through all the steps before it and no others.
+spec fn monitored(program: [Step], settings: Settings, incoming: Beam) -> [Beam] {
+  last = program.last() else return []
+  before = program[..program.size - 1]
+  monitored(before, settings, incoming)
+    + if last.action is :read { [beam_after(before, settings, incoming)] } else { [] }
+}
+
+spec fn monitor_names(program: [Step]) -> [Text] {
+  program.filter(step => step.action is :read).map(step => step.elements[0].name)
+}
+
+// Only the settings of magnets that the beam has already passed can change it.
+pub proof fn only_upstream_settings_matter(
+  upstream: [Step],
+  a: Settings,
+  b: Settings,
+  incoming: Beam,
+) {
+  require every step in upstream {
+    if step.action is :adjust(_) { identical(a.get(step.name()), b.get(step.name())) }
+  }
+
+  claim identical(beam_after(upstream, a, incoming), beam_after(upstream, b, incoming))
+}
