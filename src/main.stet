@@ -4,16 +4,28 @@ import io
 import scan
 import system
 import ./compiler
+import ./knobs { BadSetting }
 import ./monitors
+import ./optics { Beam }
 import ./parser
 import ./report
+import ./tracking
+import ./units { Quantity }
 
 // Compiles a beamline to transfer maps, and predicts what its monitors read. FILE may be -.
 type Command =
-  | expand(file: cli.FileOrDash)   // list the elements in the order that the beam meets them
+  | expand(file: cli.FileOrDash)  // list the elements in the order that the beam meets them
   | compile(file: cli.FileOrDash)  // print the reduced program
+  | predict(file: cli.FileOrDash, Conditions)  // print what each monitor will read
+
+data Conditions {
+  set: List<(Text, Text)>,  // set an adjustable magnet, as in QF=0.8 or H1=0.5mrad
+  position: Text = "0mm",   // the incoming beam's position
+  angle: Text = "0mrad",    // the incoming beam's angle
+}
 
 Command is cli.Cli
+Conditions is cli.Cli { set as "-s --set NAME=VALUE" }
 
 fn run(command: Command) -> Text {
   match command {
@@ -25,7 +37,24 @@ fn run(command: Command) -> Text {
       beamline = read_beamline(file)
       report.reduced(beamline.name, compiler.compile(beamline))
     }
+    :predict(file, conditions) => {
+      incoming = conditions.incoming_beam()
+      program = compiler.compile(read_beamline(file))
+      settings = knobs.read_settings(program, conditions.set)
+      report.predicted(program, tracking.predict(program, settings, incoming))
+    }
   }
+}
+
+fn Conditions.incoming_beam(self) -> Beam {
+  Beam {
+    position: read_option("--position", :offset, @position),
+    angle: read_option("--angle", :angle, @angle),
+  }
+}
+
+fn read_option(name: Str, quantity: Quantity, text: Str) -> F64 {
+  quantity.read(text) else fail BadSetting { message: "{name} must be {quantity.description}" }
 }
 
 // Something is wrong with what the file says.
@@ -56,6 +85,8 @@ fn main() -> u8 {
       InvalidFile(e) => report_error(1, e.message)
       monitors.Misplaced(e) => report_error(1, e.message())
       compiler.Overflow(e) => report_error(1, e.message())
+      tracking.Overflow(e) => report_error(1, e.message())
+      BadSetting(e) => report_error(2, e.message)
       io.Error(e) => report_error(2, "{e}")
     }
   }

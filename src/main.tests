@@ -116,3 +116,39 @@ test "a matrix that overflows is refused" with scenarios {
       == refuses(1, "the matrix from 1.000000 to 1001.000000 m is too large to compute")
   })
 }
+
+test "predict uses nominal strengths and a centered beam by default" with scenarios {
+  expected = """
+    monitor    at (m)  position (mm)  angle (mrad)
+    M[1]     2.000000       2.000000      0.500000
+    M[2]     4.000000       3.000000     -0.250000
+    M[3]     4.000000       3.000000     -0.250000
+    """
+  with_tool(() => { expect run_command("predict demo") == prints(expected) })
+}
+
+test "predict takes settings and an incoming beam" with scenarios {
+  expected = """
+    monitor    at (m)  position (mm)  angle (mrad)
+    M[1]     2.000000       0.000000     -2.000000
+    M[2]     4.000000      -4.000000     -1.000000
+    M[3]     4.000000      -4.000000     -1.000000
+    """
+  position = each("4mm", "3.9999999999mm")  // A tiny negative reading prints as 0.
+  with_tool(() => {
+    expect run_command("predict demo --set K=-500urad --position {position} --angle -1.5mrad")
+      == prints(expected)
+  })
+}
+
+test "a setting that can't be used is refused, and never ignored" with scenarios {
+  with_tool(() => {
+    expect run_command("predict demo -s L=1")
+      == refuses(2, "L isn't an adjustable magnet of this beamline")
+    expect run_command("predict demo -s K=0rad -s K=1rad") == refuses(2, "K is set twice")
+    expect run_command("predict demo -s K=1")
+      == refuses(2, "K must be set to an angle in rad, mrad, urad or deg, such as 0.5mrad")
+    expect run_command("predict demo --position 1")
+      == refuses(2, "--position must be a distance in m, cm, mm or um, such as 1.5mm")
+  })
+}

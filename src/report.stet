@@ -1,7 +1,9 @@
 // What the commands print.
+import unicode
 import ./elements { Element, Kind }
 import ./optics { Beam, Transfer }
 import ./steps { Step }
+import ./tracking { Reading }
 import ./units { Micrometers, Quantity, meters_text }
 
 // Lists every element, in the order that the beam meets them.
@@ -50,6 +52,26 @@ fn number(value: F64) -> Text { Quantity.number.show(value) }
 fn summary(run: [Element]) -> Text {
   if run.size <= 4 { return run.map(item => item.name).join(" ") }
   "{run[0].name} ... {run[run.size - 1].name}, {run.size.with_commas()} elements"
+}
+
+pub fn predicted(program: [Step], readings: [Reading]) -> Text {
+  var labels = Labels(program)
+  var rows: List<List<Text>> = [["monitor", "at (m)", "position (mm)", "angle (mrad)"]]
+  for reading in readings {
+    rows.push([
+      labels.next(reading.monitor),
+      meters_text(reading.at),
+      six_places(reading.millimeters()),
+      six_places(reading.milliradians()),
+    ])
+  }
+
+  unicode.format_table(rows, [:left, :right, :right, :right])
+}
+
+fn six_places(value: F64) -> Text {
+  text = value.to_fixed(6)
+  if text == "-0.000000" { "0.000000" } else { text }
 }
 
 // Tells the copies of a repeated monitor apart, as M[1], M[2] and so on, in beam order.
