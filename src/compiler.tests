@@ -1,0 +1,154 @@
+// Compares the whole compiler, from text to readings, with a model that shares no code with it. The
+// model has no matrices: it walks the beam through the sections a millimeter at a time.
+import tasks
+import ./knobs
+import ./optics { Beam }
+import ./report
+import ./tracking
+
+const definitions = """
+  drift gap length=3mm
+  adjustable lens focus power=0.01
+  adjustable kicker steer length=2mm kick=0rad
+  kicker bump length=0m kick=250mrad
+  matrix twist length=0m r11=0 r12=1 r21=-1 r22=0
+  monitor screen
+  """
+
+type Part = gap | focus | steer | bump | twist | screen
+type Repeats = Int where 1 <= it <= 3
+type Tree = part(Part) | pair(Tree, Tree) | repeat(Repeats, Tree) | mirror(Tree)
+
+fn source(tree: Tree) -> Text {
+  match tree {
+    :part(part) => part.name
+    :pair(first, second) => "({source(first)} {source(second)})"
+    :repeat(times, body) => "{times}*{source(body)}"
+    :mirror(body) => "-{source(body)}"
+  }
+}
+
+fn walk(tree: Tree, is_backward: Bool, edit met: List<Part>) {
+  match tree {
+    :part(part) => met.push(part)
+    :pair(first, second) => {
+      walk(if is_backward { second } else { first }, is_backward, edit met)
+      walk(if is_backward { first } else { second }, is_backward, edit met)
+    }
+    :repeat(times, body) => for _ in 0..times { walk(body, is_backward, edit met) }
+    :mirror(body) => walk(body, not is_backward, edit met)
+  }
+}
+
+data Sighting { name: Text, millimeter: Int, position: F64, angle: F64 }
+
+type Model {
+  wanted: List<(Text, Int)>,
+  millimeter: Int = 0,
+  position: F64 = 1.0,
+  angle: F64 = 0.5,
+  seen: List<Sighting> = [],
+}
+
+fn Model.meet(edit self, part: Part, kick: F64) {
+  match part {
+    :gap => for _ in 0..3 {
+      @look_for_wanted()
+      @move_one_millimeter()
+    }
+    :steer => {
+      @look_for_wanted()
+      @move_one_millimeter()
+      @angle += kick
+      @move_one_millimeter()
+    }
+    :focus => @angle -= 0.01 * @position
+    :bump => @angle += 0.25
+    :twist => (@position, @angle) = (@angle, -@position)
+    :screen => @look("screen")
+  }
+}
+
+fn Model.move_one_millimeter(edit self) {
+  @position += @angle / 1000.0
+  @millimeter += 1
+}
+
+fn Model.look_for_wanted(edit self) {
+  for (name, at) in copy @wanted {
+    if at == @millimeter { @look(name) }
+  }
+}
+
+fn Model.look(edit self, name: Str) {
+  @seen.push(Sighting { name, millimeter: @millimeter, position: @position, angle: @angle })
+}
+
+test "the reduced program predicts what a walk through every element does" (
+  first: Tree,
+  others: List<Tree>,
+  spots: [u8?; 3],
+  kick_mrad: i8,
+) {
+  trees = [first] + others
+  var parts = List<Part>()
+  for tree in trees { walk(tree, false, edit parts) }
+  length = 3 * parts.count(part => part is :gap) + 2 * parts.count(part => part is :steer)
+
+  // A few of the monitors fall inside a kicker, or just past the end.
+  var text = "{definitions}\nbeamline x length={length}mm ({trees.map(source).join(" ")})"
+  var model = Model { wanted: [] }
+  for index, spot in spots {
+    at = Int(spot else continue) % (length + 2)
+    text.add("\nmonitor m{index} at={at}mm")
+    model.wanted.push(("m{index}", at))
+  }
+
+  for part in parts { model.meet(part, F64(kick_mrad) / 1000.0) }
+  model.look_for_wanted()
+  if not model.wanted.all(((name, _)) => model.seen.any(seen => seen.name == name)) {
+    expect compile(parser.parse(text)) fails monitors.Misplaced(_)
+    return
+  }
+
+  program = compile(parser.parse(text))
+  var given = List<(Text, Text)>()
+  if parts.has(:steer) { given.push(("steer", "{kick_mrad}mrad")) }
+  settings = knobs.read_settings(program, given)
+  readings = tracking.predict(program, settings, Beam { position: 1.0, angle: 0.5 })
+  expect readings.size == model.seen.size
+  for index, seen in model.seen {
+    reading = readings[index]
+    expect reading.monitor == seen.name and reading.at == seen.millimeter * 1000
+    expect reading.beam.position.is_near(seen.position, 1e-9)
+    expect reading.beam.angle.is_near(seen.angle, 1e-9)
+  }
+}
+
+// Runs every pass, and returns none if one of them refuses the text.
+fn all_output(text: Str) -> Text? {
+  beamline = parser.parse(text) catch _ { return none }
+  program = compile(beamline) catch _ { return none }
+  readings = tracking.predict(program, Map(), Beam {}) catch _ { return none }
+  report.reduced(beamline.name, program) + report.predicted(program, readings)
+}
+
+test "a damaged file never causes a panic or a hang" (damage: [(u16, u8?); 2]) {
+  text = """
+    {definitions}
+    quad q length=1m k=-1e1 bend b length=1m angle=9deg edge=1deg # magnets
+    line cell length=5mm (gap -(steer 2*focus)) monitor m at=1mm
+    beamline x (3*cell q b twist screen)
+    """
+  var bytes = copy text.bytes
+  for (offset, new_byte) in damage {
+    index = Int(offset) % bytes.size
+    if new_byte is some(byte) { bytes[index] = byte } else { _ = bytes.remove(index) }
+  }
+
+  expect all_output(text) is not none
+  _ = tasks.isolated(
+    limits: tasks.Limits { cpu: :total(5s), memory: 1 << 28 },
+    () => all_output(bytes.utf8_lossy()),
+  )
+}
