@@ -40,13 +40,14 @@ fn walk(tree: Tree, is_backward: Bool, edit met: List<Part>) {
   }
 }
 
-data Sighting { name: Text, millimeter: Int, position: F64, angle: F64 }
+data Sighting { name: Text, millimeter: Int, position: F64, angle: F64, tolerance: F64 }
 
 type Model {
   wanted: List<(Text, Int)>,
   millimeter: Int = 0,
   position: F64 = 1.0,
   angle: F64 = 0.5,
+  largest: F64 = 1.0,  // The largest position or angle so far, which sets how much is rounded off.
   seen: List<Sighting> = [],
 }
 
@@ -67,6 +68,8 @@ fn Model.meet(edit self, part: Part, kick: F64) {
     :twist => (@position, @angle) = (@angle, -@position)
     :screen => @look("screen")
   }
+
+  @largest = max(@largest, max(@position.abs(), @angle.abs()))
 }
 
 fn Model.move_one_millimeter(edit self) {
@@ -81,7 +84,14 @@ fn Model.look_for_wanted(edit self) {
 }
 
 fn Model.look(edit self, name: Str) {
-  @seen.push(Sighting { name, millimeter: @millimeter, position: @position, angle: @angle })
+  tolerance = 1e-10 * @largest
+  @seen.push(Sighting {
+    name,
+    millimeter: @millimeter,
+    position: @position,
+    angle: @angle,
+    tolerance,
+  })
 }
 
 test "the reduced program predicts what a walk through every element does" (
@@ -120,8 +130,8 @@ test "the reduced program predicts what a walk through every element does" (
   for index, seen in model.seen {
     reading = readings[index]
     expect reading.monitor == seen.name and reading.at == seen.millimeter * 1000
-    expect reading.beam.position.is_near(seen.position, 1e-9)
-    expect reading.beam.angle.is_near(seen.angle, 1e-9)
+    expect reading.beam.position.is_near(seen.position, seen.tolerance)
+    expect reading.beam.angle.is_near(seen.angle, seen.tolerance)
   }
 }
 
