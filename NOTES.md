@@ -19,3 +19,18 @@
 5. The program is as short as it can be: each fixed stretch is a single matrix.
 6. The short program predicts what I'd get by following the beam through every element, and no
    setting changes a reading upstream of its magnet.
+
+## Other rules
+- A monitor with `at=` goes after any elements of no length at the same distance, so it sees their
+  kicks. Several at one distance keep the file's order.
+- The copies of a repeated monitor are numbered in beam order, as `M[1]` and `M[2]`.
+- The pieces of a split drift keep its name, and each counts as an element.
+- A line with no monitors is valid, and its prediction is just the table's heading.
+- A setting is refused if it's given twice, or isn't for an adjustable magnet in the beamline.
+- A repeat count is at least 1, a group can't be empty, and a bend's length can't be 0.
+- Names are case-sensitive. They start with a letter, and go on with letters, digits, `_` or `.`.
+- A `matrix` is taken as it's written, whatever its determinant.
+- One statement can nest 1,000 levels deep. Lines that name other lines are limited only by the
+  stack, which holds at least 10,000 of them.
+- The whole expansion is held in memory, at 16 bytes or more for each element. If memory can't be
+  allocated, the tool stops with exit code 102.
