@@ -1,5 +1,6 @@
 // Runs a reduced program, to predict what the monitors read.
-import ./optics { Beam }
+import ./elements { Element, Knob }
+import ./optics { Beam, Transfer }
 import ./steps { Step }
 import ./units { Micrometers, meters_text }
 
@@ -63,9 +64,21 @@ fn advance(beam: Beam, step: Step, settings: Settings) -> Beam {
   }
 }
 
+// What a program does to the beam. It mustn't call `advance`, or a slip there would change both.
 spec fn beam_after(program: [Step], settings: Settings, incoming: Beam) -> Beam {
   last = program.last() else return incoming
-  advance(beam_after(program[..program.size - 1], settings, incoming), last, settings)
+  arriving = beam_after(program[..program.size - 1], settings, incoming)
+  match last.action {
+    :map(transfer) => transfer.apply(arriving)
+    :adjust(knob) => as_if_fixed(last.elements[0], knob, settings).apply(arriving)
+    :read => arriving
+  }
+}
+
+// The matrix of a fixed magnet with this one's family and length, at the strength that it's set to.
+spec fn as_if_fixed(magnet: Element, knob: Knob, settings: Settings) -> Transfer {
+  strength = if settings.has(magnet.name) { settings[magnet.name] } else { knob.nominal }
+  knob.family.transfer(magnet.length, strength)
 }
 
 // The beam at each monitor, which has been through all the steps before it and no others.

@@ -12,6 +12,23 @@ test "a setting replaces the nominal strength, and is only seen downstream" {
   expect positions(line, [("K", -3.0)]) == [0.0, 0.0, -6.0]
 }
 
+// Sends a beam that's off the axis through two copies of the magnet X.
+fn readings_behind(magnet: Str, settings: [(Text, F64)]) -> List<Reading> {
+  text = "{magnet} drift D length=2m monitor M beamline x (X M D M X M)"
+  incoming = Beam { position: 0.003, angle: -0.001 }
+  predict(compiler.compile(parser.parse(text)), Map.of_pairs(settings), incoming)
+}
+
+test "an adjustable magnet reads just as a fixed one of the same strength" (eighths: i8) {
+  magnet = each("quad X length=600mm k", "lens X power", "kicker X length=200mm kick")
+  unit = if magnet.starts_with("kicker") { "rad" } else { "" }
+  strength = F64(eighths) / 8.0
+  fixed = readings_behind("{magnet}={strength}{unit}", [])
+  expect readings_behind("adjustable {magnet}={strength}{unit}", []) == fixed
+  expect readings_behind("adjustable {magnet}=0.3{unit}", [("X", strength)]) == fixed
+  expect readings_behind("adjustable {magnet}=0.3{unit}", []) != fixed
+}
+
 test "the copies of a magnet share a setting, so two settings close a three-magnet bump" {
   line = """
     adjustable kicker A length=0m kick=0rad
