@@ -2,18 +2,70 @@
 import ./elements { Knob }
 import ./steps { Step }
 import ./tracking { Settings }
+import ./units { Quantity }
 
 pub data BadSetting { message: Text }
 
+// The program's adjustable magnet of this name. Its copies are all alike, so the last will do.
+spec fn knob_named(program: [Step], name: Str) -> Knob? {
+  last = try program.last()
+  if last.action is :adjust(knob) and last.elements[0].name == name { return knob }
+  knob_named(program[..program.size - 1], name)
+}
+
+// What a setting means: a kicker's is an angle, and a quad's or a lens's is a plain number.
+spec fn strength_of(program: [Step], setting: (Text, Text)) -> F64? {
+  (name, value) = setting
+  match (try knob_named(program, name)).family {
+    :kicker => Quantity.angle.read(value)
+    :quad | :lens => Quantity.number.read(value)
+  }
+}
+
+// Every setting has a meaning, and no magnet is set twice.
+spec fn are_usable(program: [Step], given: [(Text, Text)]) -> Bool {
+  every i in 0..given.size {
+    strength_of(program, given[i]) is not none and every j in 0..i { given[j].0 != given[i].0 }
+  }
+}
+
 // Reads pairs of a magnet's name and its strength, as they were typed.
 pub fn read_settings(program: [Step], given: [(Text, Text)]) -> Settings {
+  claim succeeds == are_usable(program, given)
+
+  // Every setting takes effect, and no other magnet is set.
+  claim if succeeds {
+    every setting in given {
+      identical(result.get(setting.0), strength_of(program, setting))
+    }
+  }
+
+  claim if succeeds {
+    every name, _ in result {
+      any setting in given { setting.0 == name }
+    }
+  }
+
   var knobs = Map<Text, Knob>()
-  for step in program {
+  for index, step in program {
+    invariant every name: Text {
+      identical(knobs.get(name), knob_named(program[..index], name))
+    }
+
     if step.action is :adjust(knob) { knobs[step.name()] = knob }
   }
 
   var settings: Settings = Map()
-  for (name, value) in given {
+  for index, (name, value) in given {
+    invariant are_usable(program, given[..index])
+    invariant every setting in given[..index] {
+      identical(settings.get(setting.0), strength_of(program, setting))
+    }
+
+    invariant every other, _ in settings {
+      any setting in given[..index] { setting.0 == other }
+    }
+
     knob = knobs.get(name)
       else fail BadSetting { message: "{name} isn't an adjustable magnet of this beamline" }
     if settings.has(name) { fail BadSetting { message: "{name} is set twice" } }

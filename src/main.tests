@@ -141,6 +141,39 @@ test "predict takes settings and an incoming beam" with scenarios {
   })
 }
 
+const three_knobs = """
+  adjustable kicker K length=0m kick=7mrad
+  adjustable quad Q length=2m k=-0.3
+  adjustable lens L power=2.5
+  monitor M
+  beamline x (K Q L M)
+  """
+
+test "several settings all take effect, in any order, each in its own unit" with scenarios {
+  // The quad is switched off, so the kick grows to 2 mm, and the lens then takes 0.5 mrad from it.
+  expected = """
+    monitor    at (m)  position (mm)  angle (mrad)
+    M        2.000000       2.000000      0.500000
+    """
+  options = each("--set K=1mrad --set Q=0 --set L=0.25", "-s L=0.25 -s K=1mrad -s Q=0")
+  with_tool(() => {
+    expect run_command("predict - {options}", input: three_knobs) == prints(expected)
+  })
+}
+
+test "one bad setting among good ones is refused" with scenarios {
+  magnet = each("Q", "L")
+  with_tool(() => {
+    expect run_command("predict - -s {magnet}=1mrad -s K=1mrad", input: three_knobs)
+      == refuses(2, "{magnet} must be set to a plain number, such as -0.8")
+    expect run_command("predict - -s {magnet}=1 -s K=1mrad -s {magnet}=1", input: three_knobs)
+      == refuses(2, "{magnet} is set twice")
+    with_spare = "{three_knobs} adjustable lens spare power=1"
+    expect run_command("predict - -s {magnet}=1 -s spare=1", input: with_spare)
+      == refuses(2, "spare isn't an adjustable magnet of this beamline")
+  })
+}
+
 test "a setting that can't be used is refused, and never ignored" with scenarios {
   with_tool(() => {
     expect run_command("predict demo -s L=1")
