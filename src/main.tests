@@ -81,6 +81,20 @@ test "a monitor is placed in a drift, or refused with the reason" with scenarios
   })
 }
 
+test "monitors at one distance keep the file's order, whatever their names" with scenarios {
+  (at, meters) = each(("0m", "0.000000"), ("25cm", "0.250000"), ("1m", "1.000000"))
+  line = "monitor M at={at} monitor Z at={at} drift D length=1m beamline x (D) monitor A at={at}"
+  expected = """
+    monitor    at (m)  position (mm)  angle (mrad)
+    M        {meters}       0.000000      0.000000
+    Z        {meters}       0.000000      0.000000
+    A        {meters}       0.000000      0.000000
+    """
+  with_tool(() => {
+    expect run_command("predict -", input: line) == prints(expected)
+  })
+}
+
 test "compile prints the reduced program" with scenarios {
   expected = """
     demo: 10 elements in 7 steps, 6.000000 m

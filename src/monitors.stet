@@ -67,13 +67,43 @@ spec fn is_placement(placed: [Element], line: [Element], requests: [Request]) ->
   }
 }
 
+// The names of the elements of no length at this distance, in the order that the beam meets them.
+spec fn thin_at(line: [Element], at: Int) -> [Text] {
+  last = line.last() else return []
+  before = line[..line.size - 1]
+  thin_at(before, at)
+    + if last.length == 0 and total_length(before) == at { [last.name] } else { [] }
+}
+
+// Distances can't order things that are at the same one. There the line's own elements keep their
+// order, and the requested monitors follow in theirs.
+spec fn keeps_order(placed: [Element], line: [Element], requests: [Request]) -> Bool {
+  every at: Micrometers {
+    thin_at(placed, at)
+      == thin_at(line, at)
+        + requests.filter(request => request.at == at).map(request => request.name)
+  }
+}
+
+fn by_distance(requests: [Request]) -> List<Request> {
+  // Two at one distance stay in the order that they were asked for.
+  claim every j in 0..result.size {
+    every i in 0..j {
+      if result[i].at == result[j].at { appears_before(requests, result[i], result[j]) }
+    }
+  }
+
+  requests.sorted_by(request => request.at)
+}
+
 // A monitor goes after any elements of no length that are at the same distance.
 pub fn place(line: [Element], requests: [Request]) -> List<Element> {
   claim succeeds == every request in requests { has_room(line, request.at) }
   claim if succeeds { total_length(result) == total_length(line) }
   claim if succeeds { is_placement(result, line, requests) }
+  claim if succeeds { keeps_order(result, line, by_distance(requests)) }
 
-  queue = requests.sorted_by(request => request.at)
+  queue = by_distance(requests)
   var placed = List<Element>(), next: Size = 0, reached: Micrometers = 0
   placed.reserve(line.size + 2 * queue.size)
   for index, item in line {
@@ -82,6 +112,8 @@ pub fn place(line: [Element], requests: [Request]) -> List<Element> {
     invariant every i in next..queue.size { queue[i].at >= reached }
     invariant every i in 0..next { has_room(line[..index], queue[i].at) }
     invariant is_placement(placed, line[..index], queue[..next])
+    invariant every i in 0..next { queue[i].at < reached }
+    invariant keeps_order(placed, line[..index], queue[..next])
 
     start = reached
     end = start + item.length
@@ -92,6 +124,9 @@ pub fn place(line: [Element], requests: [Request]) -> List<Element> {
       invariant every i in next..queue.size { queue[i].at >= reached }
       invariant every i in 0..next { has_room(line[..index + 1], queue[i].at) }
       invariant is_placement(placed, line[..index], queue[..next])
+      invariant reached == start or reached < end
+      invariant every i in 0..next { queue[i].at < end }
+      invariant keeps_order(placed, line[..index], queue[..next])
 
       request = queue[next]
       if request.at > reached {
@@ -113,6 +148,7 @@ pub fn place(line: [Element], requests: [Request]) -> List<Element> {
     invariant reached == total_length(placed)
     invariant every i in 0..index { has_room(line, queue[i].at) }
     invariant is_placement(placed, line, queue[..index])
+    invariant keeps_order(placed, line, queue[..index])
 
     request = queue[index]
     if request.at > reached { fail Misplaced.past_end(request, reached) }
