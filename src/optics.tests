@@ -52,5 +52,44 @@ test "bends have their textbook matrices" {
 
   // A rectangular magnet acts as a drift of its radius times the sine of its angle.
   expect bend(pi, pi / 6.0, pi / 12.0).has_matrix([1.0, 3.0, 0.0, 1.0])
+  expect bend(pi, -pi / 6.0, -pi / 12.0).has_matrix([1.0, 3.0, 0.0, 1.0])
   expect bend(2.0, 0.0, 0.3) == drift(2.0)
+}
+
+// Follows a real particle through a bend by plane geometry, with no matrices. It moves on a circle
+// between the two faces, and in a straight line outside them.
+fn trace_through_bend(length: F64, angle: F64, edge: F64, beam: Beam) -> Beam {
+  radius = length / angle
+
+  // The design path starts at the origin, runs along z, and turns toward -x if `angle` is positive.
+  // Find where the particle crosses the first face, and from that the center of its circle.
+  entry_x = beam.position / (1.0 - beam.angle.tan() * edge.tan())
+  center_x = entry_x - radius * beam.angle.cos()
+  center_z = entry_x * edge.tan() + radius * beam.angle.sin()
+
+  // Measure that center from the design path's end, along the second face and out of it.
+  x = center_x - radius * (angle.cos() - 1.0)
+  z = center_z - radius * angle.sin()
+  turn = angle - edge
+  along = x * turn.cos() + z * turn.sin()
+  outward = z * turn.cos() - x * turn.sin()
+
+  // The particle leaves where its circle crosses that face.
+  slant = (outward / radius).asin()
+  crossing = along + radius * slant.cos()
+  heading = slant + edge
+  Beam { position: crossing * (edge.cos() + edge.sin() * heading.tan()), angle: heading }
+}
+
+test "a bend in either direction, with its faces turned either way, agrees with geometry" {
+  length = each(0.5, 3.0)
+  angle = each(-2.0, -0.5, -0.05, 0.05, 0.5, 2.0)
+  edge = each(-0.4, 0.0, 0.4, angle / 2.0)
+
+  // A matrix only describes a beam that's near the design path.
+  beam = each(Beam { position: 1e-7 }, Beam { angle: 1e-7 })
+  traced = trace_through_bend(length, angle, edge, beam)
+  predicted = bend(length, angle, edge).apply(beam)
+  expect predicted.position.is_near(traced.position, 1e-12)
+  expect predicted.angle.is_near(traced.angle, 1e-12)
 }

@@ -32,6 +32,15 @@ test "each kind of element is read" {
     == element("x", 1000, :adjustable(Knob { family: :quad, nominal: 3.0 }))
 }
 
+test "each strength and angle keeps its sign and its size" (first: i8, second: i8) {
+  (a, b) = (F64(first) / 8.0, F64(second) / 8.0)
+  expect defined("quad x length=2m k={a}").kind == :fixed(optics.quadrupole(2.0, a))
+  expect defined("lens x power={a}").kind == :fixed(optics.lens(a))
+  expect defined("kicker x length=2m kick={a}rad").kind == :fixed(optics.kicker(2.0, a))
+  expect defined("bend x length=2m angle={a}rad edge={b}rad")
+    == element("x", 2_000_000, :fixed(optics.bend(2.0, a, b)))
+}
+
 test "a declared length has to be right to the micrometer" {
   expect refusal("beamline main length=2.004006m (2*(a b c))") == "accepted"
   expect refusal("{each("line", "beamline")} x length=2.004007m (2*(a b c))")
