@@ -1,0 +1,32 @@
+import ./compiler
+import ./parser
+
+// What `compile` prints for each step of a line that's under 10 m, without the distances.
+fn steps_of(text: Str) -> List<Text> {
+  printed = reduced("x", compiler.compile(parser.parse(text)))
+  printed.lines()[2..].map(row => "{row["0.000000  0.000000  ".size..]}")
+}
+
+test "a nominal strength is printed just as a file or a setting would give it" {
+  (family, length, strength) = each(
+    ("quad", "length=1m", "k=-0.35"),
+    ("quad", "length=1m", "k=1.23456789e+09"),
+    ("lens", "", "power=2.5"),
+    ("lens", "", "power=-1e-12"),
+    ("kicker", "length=1m", "kick=-0.0005rad"),
+  )
+  expect steps_of("adjustable {family} A {length} {strength} beamline x (A)")
+    == ["adjust  A  # {family}, nominal {strength}"]
+}
+
+test "fixed kicks are shown even if they change only the position, or only the angle" {
+  parts = "kicker K length=0m kick=1mrad kicker C length=0m kick=-1mrad drift D length=2m"
+  expect steps_of("{parts} beamline x (C)") == ["map     [1 0; 0 1] + [0; -0.001]  # C"]
+  expect steps_of("{parts} beamline x (K D C)") == ["map     [1 2; 0 1] + [0.002; 0]  # K D C"]
+  expect steps_of("{parts} beamline x (K C C K)") == ["map     [1 0; 0 1]  # K C C K"]
+}
+
+test "each repeated monitor has its own numbering" {
+  expect steps_of("monitor A monitor B monitor C beamline x (A B A C B)")
+    == ["read    A[1]", "read    B[1]", "read    A[2]", "read    C", "read    B[2]"]
+}
