@@ -199,3 +199,30 @@ test "a setting that can't be used is refused, and never ignored" with scenarios
       == refuses(2, "--position must be a distance in m, cm, mm or um, such as 1.5mm")
   })
 }
+
+const readme: Str = embed "../README.md"
+const transfer_beam: Str = embed "../examples/transfer.beam"
+
+// Returns the arguments of each command that README.md shows, and the output below it.
+fn readme_sessions() -> List<(Text, Text)> {
+  readme.split_text("\n\n").filter_map(paragraph => {
+    (arguments, output) = (try paragraph.strip_prefix("    $ beamline ")).cut('\n')
+    rows = (try output).lines().map(row => row.trim_prefix("    "))
+    ("{arguments}", rows.join("\n"))
+  })
+}
+
+test "README.md's commands print what it shows" with scenarios {
+  sessions = readme_sessions()
+  expect sessions.size >= 2 and sessions.size == readme.count("$ beamline")
+  scenarios.run(main, autostart: false, files: [("examples/transfer.beam", transfer_beam)], () => {
+    for (arguments, output) in sessions { expect run_command(arguments) == prints(output) }
+  })
+}
+
+test "README.md's listing is the example file" {
+  (_, some(rest)) = readme.cut_text("This is examples/transfer.beam:") else panic("it's not listed")
+  (listing, _) = rest.cut_text("\n| Statement")
+  statements = transfer_beam.lines().filter(row => not row.starts_with("#")).join("\n")
+  expect listing.replace("\n    ", "\n").trim() == statements.trim()
+}
