@@ -1,13 +1,20 @@
 // The compiler's passes, put together.
 import ./elements { Element, total_length }
 import ./monitors
+import ./optics { Transfer }
 import ./parser { Beamline }
 import ./steps { Step, covered }
 import ./units { Micrometers, meters_text }
 
 // Expands the beamline and places its monitors.
 pub fn lay_out(beamline: Beamline) -> List<Element> {
+  spec line = beamline.section.expand()
+  claim succeeds == every request in beamline.requests { monitors.has_room(line, request.at) }
   claim if succeeds { total_length(result) == beamline.section.length }
+  claim if succeeds { monitors.is_placement(result, line, beamline.requests) }
+  claim if succeeds {
+    monitors.keeps_order(result, line, monitors.by_distance(beamline.requests))
+  }
 
   monitors.place(beamline.section.expand(), beamline.requests)
 }
@@ -16,6 +23,9 @@ pub fn compile(beamline: Beamline) -> List<Step> {
   claim if succeeds { identical(covered(result), lay_out(beamline)) }
   claim if succeeds { total_length(covered(result)) == beamline.section.length }
   claim if succeeds { steps.is_shortest(result) }
+
+  // A line that can be laid out is refused only if one of its maps overflows.
+  claim if lay_out(beamline) returns line { succeeds == has_finite_maps(steps.reduce(line)) }
 
   program = steps.reduce(lay_out(beamline))
   check_finite(program)
@@ -29,7 +39,17 @@ pub fn Overflow.message(self) -> Text {
   "the matrix from {meters_text(@start)} to {meters_text(@end)} m is too large to compute"
 }
 
+spec fn has_finite_maps(program: [Step]) -> Bool {
+  every step in program {
+    if step.action is :map(Transfer { r11, r12, r21, r22, shift }) {
+      every entry in [r11, r12, r21, r22, shift.position, shift.angle] { entry.is_finite() }
+    }
+  }
+}
+
 fn check_finite(program: [Step]) {
+  claim succeeds == has_finite_maps(program)
+
   var start: Micrometers = 0
   for step in program {
     end = start + step.length()

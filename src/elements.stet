@@ -23,6 +23,7 @@ pub data Knob { family: Family, nominal: F64 }
 pub type Kind = drift | monitor | fixed(Transfer) | adjustable(Knob)
 
 pub data Definition { name: Text, length: Micrometers, kind: Kind }
+  where kind is not :monitor or length == 0
 
 // The copies of an element share one definition, so each takes only a pointer in an expanded line.
 pub type Element = Frozen<Definition>

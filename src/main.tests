@@ -131,6 +131,17 @@ test "a matrix that overflows is refused" with scenarios {
   })
 }
 
+test "a kick or a reading that overflows is refused" with scenarios {
+  with_tool(() => {
+    expect run_command("compile -", input: "kicker K length=4m kick=1e308rad beamline x (K)")
+      == refuses(1, "the matrix from 0.000000 to 4.000000 m is too large to compute")
+    for option in ["--position 1e306m", "--angle 1e306rad"] {
+      expect run_command("predict - {option}", input: "monitor M beamline x (M)")
+        == refuses(1, "the reading of M at 0.000000 m is too large to compute")
+    }
+  })
+}
+
 test "predict uses nominal strengths and a centered beam by default" with scenarios {
   expected = """
     monitor    at (m)  position (mm)  angle (mrad)

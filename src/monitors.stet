@@ -37,7 +37,7 @@ spec fn monitors_at(line: [Element], site: Request) -> Int {
 }
 
 // The distance is on the line, and not strictly inside an element other than a drift.
-spec fn has_room(line: [Element], at: Int) -> Bool {
+pub spec fn has_room(line: [Element], at: Int) -> Bool {
   at <= total_length(line) and not is_blocked(line, at)
 }
 
@@ -57,7 +57,7 @@ proof fn stays_blocked(line: [Element], size: Int, at: Int) {
 }
 
 // `placed` is `line` with the requested monitors added, and nothing else changed but its drifts.
-spec fn is_placement(placed: [Element], line: [Element], requests: [Request]) -> Bool {
+pub spec fn is_placement(placed: [Element], line: [Element], requests: [Request]) -> Bool {
   // No magnet is moved, cut, lost or added.
   keeps_magnets = identical(magnet_sites(placed), magnet_sites(line))
 
@@ -77,7 +77,7 @@ spec fn thin_at(line: [Element], at: Int) -> [Text] {
 
 // Distances can't order things that are at the same one. There the line's own elements keep their
 // order, and the requested monitors follow in theirs.
-spec fn keeps_order(placed: [Element], line: [Element], requests: [Request]) -> Bool {
+pub spec fn keeps_order(placed: [Element], line: [Element], requests: [Request]) -> Bool {
   every at: Micrometers {
     thin_at(placed, at)
       == thin_at(line, at)
@@ -85,7 +85,7 @@ spec fn keeps_order(placed: [Element], line: [Element], requests: [Request]) -> 
   }
 }
 
-fn by_distance(requests: [Request]) -> List<Request> {
+pub fn by_distance(requests: [Request]) -> List<Request> {
   // Two at one distance stay in the order that they were asked for.
   claim every j in 0..result.size {
     every i in 0..j {

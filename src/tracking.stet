@@ -1,7 +1,7 @@
 // Runs a reduced program, to predict what the monitors read.
-import ./elements { Element, Knob }
+import ./elements { Element, Knob, total_length }
 import ./optics { Beam, Transfer }
-import ./steps { Step }
+import ./steps { Step, covered }
 import ./units { Micrometers, meters_text }
 
 // The strengths that the operator chose, by magnet. The other magnets keep their nominal ones.
@@ -24,10 +24,16 @@ pub fn predict(program: [Step], settings: Settings, incoming: Beam) -> List<Read
     identical(result.map(reading => reading.beam), monitored(program, settings, incoming))
   }
 
-  // Each monitor gives one reading, in order.
+  // Each monitor gives one reading, in order, with its name and its distance.
   claim if succeeds {
     result.map(reading => reading.monitor) == monitor_names(program)
   }
+
+  claim if succeeds {
+    result.map(reading => Int(reading.at)) == monitor_distances(program)
+  }
+
+  claim succeeds == every beam in monitored(program, settings, incoming) { is_printable(beam) }
 
   var readings = List<Reading>(), beam = incoming, at: Micrometers = 0
   for index, step in program {
@@ -37,12 +43,16 @@ pub fn predict(program: [Step], settings: Settings, incoming: Beam) -> List<Read
       monitored(program[..index], settings, incoming),
     )
     invariant readings.map(reading => reading.monitor) == monitor_names(program[..index])
+    invariant at == total_length(covered(program[..index]))
+    invariant readings.map(reading => Int(reading.at)) == monitor_distances(program[..index])
+    invariant every seen in monitored(program[..index], settings, incoming) { is_printable(seen) }
 
     beam = advance(beam, step, settings)
     at += step.length()
     if step.action is :read {
       reading = Reading { monitor: step.name(), at, beam }
       if not (reading.millimeters().is_finite() and reading.milliradians().is_finite()) {
+        proof stays_monitored(program, index, settings, incoming)
         fail Overflow { monitor: step.name(), at }
       }
 
@@ -91,6 +101,26 @@ spec fn monitored(program: [Step], settings: Settings, incoming: Beam) -> [Beam]
 
 spec fn monitor_names(program: [Step]) -> [Text] {
   program.filter(step => step.action is :read).map(step => step.elements[0].name)
+}
+
+spec fn monitor_distances(program: [Step]) -> [Int] {
+  last = program.last() else return []
+  before = program[..program.size - 1]
+  monitor_distances(before)
+    + if last.action is :read { [total_length(covered(before))] } else { [] }
+}
+
+// The beam is still finite in millimeters and milliradians.
+spec fn is_printable(beam: Beam) -> Bool {
+  (beam.position * 1000.0).is_finite() and (beam.angle * 1000.0).is_finite()
+}
+
+proof fn stays_monitored(program: [Step], index: Int, settings: Settings, incoming: Beam) {
+  require 0 <= index < program.size, program[index].action is :read
+
+  claim any beam in monitored(program, settings, incoming) {
+    identical(beam, beam_after(program[..index], settings, incoming))
+  }
 }
 
 // Only the settings of magnets that the beam has already passed can change it.
