@@ -10,12 +10,13 @@ const definitions = """
   drift gap length=3mm
   adjustable lens focus power=0.01
   adjustable kicker steer length=2mm kick=0rad
+  adjustable quad squeeze length=2mm k=-3
   kicker bump length=0m kick=250mrad
   matrix twist length=0m r11=0 r12=1 r21=-1 r22=0
   monitor screen
   """
 
-type Part = gap | focus | steer | bump | twist | screen
+type Part = gap | focus | steer | squeeze | bump | twist | screen
 type Repeats = Int where 1 <= it <= 3
 type Tree = part(Part) | pair(Tree, Tree) | repeat(Repeats, Tree) | mirror(Tree)
 
@@ -40,6 +41,22 @@ fn walk(tree: Tree, is_backward: Bool, edit met: List<Part>) {
   }
 }
 
+// The operator's settings. A lens or a quad that has none keeps its strength from `definitions`.
+data Dials { kick_mrad: i8, power_steps: i8?, k_steps: i8? }
+
+fn Dials.kick(self) -> F64 { F64(@kick_mrad) / 1000.0 }
+fn Dials.power(self) -> F64 { @power_steps.map(count => F64(count) / 10_000.0) else 0.01 }
+fn Dials.k(self) -> F64 { @k_steps.map(count => F64(count) / 20.0) else -3.0 }
+
+// The settings as they'd be typed, for those magnets that are in the line.
+fn Dials.typed(self, parts: [Part]) -> List<(Text, Text)> {
+  var given = List<(Text, Text)>()
+  if parts.has(:steer) { given.push(("steer", "{@kick_mrad}mrad")) }
+  if parts.has(:focus) and @power_steps is not none { given.push(("focus", "{@power()}")) }
+  if parts.has(:squeeze) and @k_steps is not none { given.push(("squeeze", "{@k()}")) }
+  given
+}
+
 data Sighting { name: Text, millimeter: Int, position: F64, angle: F64, tolerance: F64 }
 
 type Model {
@@ -51,7 +68,7 @@ type Model {
   seen: List<Sighting> = [],
 }
 
-fn Model.meet(edit self, part: Part, kick: F64) {
+fn Model.meet(edit self, part: Part, dials: Dials) {
   match part {
     :gap => for _ in 0..3 {
       @look_for_wanted()
@@ -60,10 +77,14 @@ fn Model.meet(edit self, part: Part, kick: F64) {
     :steer => {
       @look_for_wanted()
       @move_one_millimeter()
-      @angle += kick
+      @angle += dials.kick()
       @move_one_millimeter()
     }
-    :focus => @angle -= 0.01 * @position
+    :squeeze => {
+      @look_for_wanted()
+      for _ in 0..2 { @move_one_millimeter(dials.k()) }
+    }
+    :focus => @angle -= dials.power() * @position
     :bump => @angle += 0.25
     :twist => (@position, @angle) = (@angle, -@position)
     :screen => @look("screen")
@@ -72,8 +93,16 @@ fn Model.meet(edit self, part: Part, kick: F64) {
   @largest = max(@largest, max(@position.abs(), @angle.abs()))
 }
 
-fn Model.move_one_millimeter(edit self) {
-  @position += @angle / 1000.0
+// Solves x'' = -kx by its Taylor series. Over a millimeter, the terms after the fifth round to 0.
+fn Model.move_one_millimeter(edit self, k: F64 = 0.0) {
+  var term = (@position, @angle)
+  for order in 1..=5 {
+    step = 0.001 / F64(order)
+    term = (term.1 * step, -k * term.0 * step)
+    @position += term.0
+    @angle += term.1
+  }
+
   @millimeter += 1
 }
 
@@ -98,23 +127,25 @@ test "the reduced program predicts what a walk through every element does" (
   first: Tree,
   others: List<Tree>,
   spots: [u8?; 3],
-  kick_mrad: i8,
+  dials: Dials,
 ) {
   trees = [first] + others
   var parts = List<Part>()
   for tree in trees { walk(tree, false, edit parts) }
-  length = 3 * parts.count(part => part is :gap) + 2 * parts.count(part => part is :steer)
+  length =
+    3 * parts.count(part => part is :gap) + 2 * parts.count(part => part is :steer | :squeeze)
 
-  // A few of the monitors fall inside a kicker, or just past the end.
+  // A few of the monitors fall inside a magnet, or just past the end.
   var text = "{definitions}\nbeamline x length={length}mm ({trees.map(source).join(" ")})"
   var model = Model { wanted: [] }
   for index, spot in spots {
     at = Int(spot else continue) % (length + 2)
-    text.add("\nmonitor m{index} at={at}mm")
-    model.wanted.push(("m{index}", at))
+    name = ["m", "z", "a"][index]  // The file's order isn't that of the names.
+    text.add("\nmonitor {name} at={at}mm")
+    model.wanted.push((name, at))
   }
 
-  for part in parts { model.meet(part, F64(kick_mrad) / 1000.0) }
+  for part in parts { model.meet(part, dials) }
   model.look_for_wanted()
   if not model.wanted.all(((name, _)) => model.seen.any(seen => seen.name == name)) {
     expect compile(parser.parse(text)) fails monitors.Misplaced(_)
@@ -122,9 +153,7 @@ test "the reduced program predicts what a walk through every element does" (
   }
 
   program = compile(parser.parse(text))
-  var given = List<(Text, Text)>()
-  if parts.has(:steer) { given.push(("steer", "{kick_mrad}mrad")) }
-  settings = knobs.read_settings(program, given)
+  settings = knobs.read_settings(program, dials.typed(parts))
   readings = tracking.predict(program, settings, Beam { position: 1.0, angle: 0.5 })
   expect readings.size == model.seen.size
   for index, seen in model.seen {
