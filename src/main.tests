@@ -47,6 +47,8 @@ test "a file that's wrong exits with 1, and one that's missing with 2" with scen
       == refuses(1, "<stdin>:2:3: y isn't defined above")
     write_file("binary", [u8(0xff)])
     expect run_command("expand binary") == refuses(1, "binary: the file isn't UTF-8")
+    expect run_command("expand -", input: "beamline x " + "(".repeat(1001))
+      == refuses(1, "<stdin>: sections are nested too deeply")
     expect run_command("expand x") == refuses(2, "\"x\": no such file or folder")
   })
 }
@@ -152,6 +154,13 @@ test "predict uses nominal strengths and a centered beam by default" with scenar
   with_tool(() => { expect run_command("predict demo") == prints(expected) })
 }
 
+test "a line with no monitors predicts just the heading" with scenarios {
+  with_tool(() => {
+    expect run_command("predict -", input: "drift D length=1m beamline x (D)")
+      == prints("monitor  at (m)  position (mm)  angle (mrad)")
+  })
+}
+
 test "predict takes settings and an incoming beam" with scenarios {
   expected = """
     monitor    at (m)  position (mm)  angle (mrad)
@@ -208,6 +217,11 @@ test "a setting that can't be used is refused, and never ignored" with scenarios
       == refuses(2, "K must be set to an angle in rad, mrad, urad or deg, such as 0.5mrad")
     expect run_command("predict demo --position 1")
       == refuses(2, "--position must be a distance in m, cm, mm or um, such as 1.5mm")
+    expect run_command("predict demo --angle 1mm")
+      == refuses(2, "--angle must be an angle in rad, mrad, urad or deg, such as 0.5mrad")
+    expect run_command("predict demo --set K") == refuses(2, "--set takes NAME=VALUE (see --help)")
+    expect run_command("compile demo --set K=1rad")
+      == refuses(2, "unknown option --set (see --help)")
   })
 }
 

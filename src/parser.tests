@@ -17,6 +17,18 @@ test "sections nest, repeat and reverse" {
   expect spelled("beamline main ( # a comment\r\n --(a b)\r\n 2 * 2*c)") == "abcccc"
 }
 
+test "a statement can nest 1,000 levels deep, and no more" {
+  nested = "(".repeat(1000) + "a" + ")".repeat(1000)
+  expect spelled("beamline main {nested}") == "a"
+  expect spelled("beamline main ({nested})") fails TooDeep {}
+}
+
+test "names are case-sensitive, and can hold digits, underscores and dots" {
+  expect spelled("monitor A monitor line.B_2 beamline main (a A line.B_2)") == "aAline.B_2"
+  expect refusal("line x (A)") == "2:9: A isn't defined above"
+  expect refusal("monitor {each("_x", ".x")}") == "2:9: expected a name that starts with a letter"
+}
+
 test "each kind of element is read" {
   expect defined("\u{feff}drift x length = 2m") == element("x", 2_000_000, :drift)
   expect defined("monitor x") == element("x", 0, :monitor)

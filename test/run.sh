@@ -27,3 +27,21 @@ expect_text err 'no such file or folder'
 
 expect_exit 0 "$PROGRAM" --help
 expect_text out usage
+
+if [ -c /dev/full ]; then
+  expect_exit 3 sh -c '"$PROGRAM" expand in > /dev/full'
+  expect_text err 'the output is incomplete'
+fi
+
+# No machine has the memory for 2^48 elements.
+echo 'monitor M beamline main (281474976710656*M)' > in
+expect_exit 102 "$PROGRAM" expand in
+
+# Each of 10,000 lines names the one before it.
+awk 'BEGIN {
+  print "drift L0 length=1m"
+  for (i = 1; i <= 10000; i++) printf "line L%d (-L%d L0)\n", i, i - 1
+  print "beamline main (L10000)"
+}' > in
+expect_exit 0 "$PROGRAM" compile in
+expect_text out '[1 10001; 0 1]  # L0 ... L0, 10,001 elements'
