@@ -27,6 +27,9 @@
 - The pieces of a split drift keep its name, and each counts as an element.
 - A line with no monitors is valid, and its prediction is just the table's heading.
 - A setting is refused if it's given twice, or isn't for an adjustable magnet in the beamline.
+- If `--position` or `--angle` is given twice, the last one counts.
+- A bend with a negative `angle` turns the other way. Its `edge` is signed like its `angle`, so
+  negating both leaves its matrix the same.
 - A repeat count is at least 1, a group can't be empty, and a bend's length can't be 0.
 - Names are case-sensitive. They start with a letter, and go on with letters, digits, `_` or `.`.
 - A `matrix` is taken as it's written, whatever its determinant.

@@ -34,8 +34,8 @@ A `map` multiplies (position; angle), in meters and radians, by its matrix, and 
 kicks, which are shown as `+ [position; angle]`. `--position` and `--angle` describe the incoming
 beam, and are 0 by default. `beamline expand FILE` lists every element, and FILE may be `-`.
 
-The exit code is 1 for a mistake in the beamline or a result that overflows, and 2 for a wrong
-option or setting, or a file that can't be read.
+The exit code is 1 for a mistake in the beamline or a result that overflows, 2 for a wrong option
+or setting or a file that can't be read, and 3 if the output can't be written.
 
 ## Describing a line
 
@@ -79,20 +79,40 @@ This is examples/transfer.beam:
 
 ## What's proved
 
-From the parsed file onward, for every beamline:
+The proofs start at the parsed file and the list of settings, and stop before anything is printed.
+They cover every beamline, in the runs that finish: none says that a line will fit in memory.
 - Expansion gives the elements in the order that the sections describe, through any nesting,
   repeating and reversing.
 - Their lengths add up exactly to the line's, also after placing monitors and after combining.
 - Each monitor is placed exactly where it was asked for, and no magnet or other monitor is moved,
   cut or lost. Placing is refused only inside a magnet or past the end.
+- At one distance, the line's own elements of no length keep their order, and the monitors with `at`
+  follow in the order that the parser lists them. That it lists them as the file does is only tested.
 - The program's steps cover every element once, in order. Each monitor and each adjustable magnet
   has a step to itself, and no two maps are neighbors.
 - Each map combines its elements' matrices in beam order. Multiplying two matrices is only tested.
-- A prediction has one reading for each monitor, made by running just the steps before it, so a
-  setting downstream can't change it. What one step does to the beam is only tested.
+- Every setting goes to the magnet that it names, and to no other: as an angle for a kicker, and as
+  a plain number for a quad or a lens. Settings are refused just when one names no adjustable
+  magnet of the line, repeats a name or can't be read. Reading a number and its unit is only tested.
+- An adjustable magnet acts by the formula for a fixed one of its kind and length, at its setting,
+  or at its nominal strength if it has none. The formulas, and that the parser gives them to fixed
+  magnets, are only tested.
+- A prediction has one reading for each monitor, with its name and distance. It's made by running
+  just the steps before that monitor, in order, so a setting downstream can't change it. Applying
+  one matrix to the beam is only tested.
+- Once the monitors are placed and the settings read, the only refusal is for a map or a reading
+  that overflows. One such reading refuses the whole prediction.
 
-## What's only tested, or checked at run time
+## What's only tested
 
-Parsing, the magnets' formulas, reading settings and printing are tested. So is the agreement, up to
-float rounding, between the reduced program and a model that walks the beam through every element.
-A declared `length`, and that every matrix and reading printed is finite, are checked on every run.
+- Parsing the file and the command line, passing each stage's result to the next in src/main.stet,
+  printing, and the exit codes. The tests run this page's examples, and compare all of their output.
+- The magnets' formulas: a quad's against its equation of motion, and a bend's, in both directions,
+  against a particle that's traced by geometry.
+- That the reduced program agrees, up to float rounding, with a model that walks the beam through
+  every element while several magnets are set. No limit on that rounding is proved.
+
+## What's checked at run time
+
+A declared `length`, that a monitor has no length, and that every matrix and reading printed is
+finite, are checked on every run.

@@ -154,6 +154,13 @@ test "predict uses nominal strengths and a centered beam by default" with scenar
   with_tool(() => { expect run_command("predict demo") == prints(expected) })
 }
 
+test "the last --position or --angle counts" with scenarios {
+  with_tool(() => {
+    expect run_command("predict demo --position 1m --angle 1rad --position 0m --angle 0rad")
+      == run_command("predict demo")
+  })
+}
+
 test "a line with no monitors predicts just the heading" with scenarios {
   with_tool(() => {
     expect run_command("predict -", input: "drift D length=1m beamline x (D)")
