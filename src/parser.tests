@@ -17,6 +17,16 @@ test "sections nest, repeat and reverse" {
   expect spelled("beamline main ( # a comment\r\n --(a b)\r\n 2 * 2*c)") == "abcccc"
 }
 
+test "a comment ends at a lone CR" {
+  expect spelled("beamline main (a # a comment\rb\nc)") == "abc"
+  expect parse("{abc}beamline main (a) # a comment\rmonitor m at=1m\r").requests
+    == [Request { name: "m", at: 1_000_000 }]
+}
+
+test "a form feed ends a value" {
+  expect spelled("drift d length=1m\u{c}beamline main (d)") == "d"
+}
+
 test "a statement can nest 1,000 levels deep, and no more" {
   nested = "(".repeat(1000) + "a" + ")".repeat(1000)
   expect spelled("beamline main {nested}") == "a"
