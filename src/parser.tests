@@ -27,6 +27,34 @@ test "a form feed ends a value" {
   expect spelled("drift d length=1m\u{c}beamline main (d)") == "d"
 }
 
+table Gap      | text: Str        | line_breaks: Int {
+  space        | " "              | 0
+  tab          | "\t"             | 0
+  form_feed    | "\u{c}"          | 0
+  lf           | "\n"             | 1
+  cr_lf        | "\r\n"           | 1
+  cr           | "\r"             | 1
+  lf_comment   | "# b)\n"         | 1
+  crlf_comment | "# b)\r\n"       | 1
+  cr_comment   | "# b)\r"         | 1
+  blank_lines  | "\r\r\n\n\r #\r" | 5
+}
+
+test "any gap between tokens gives the same beamline, and its lines are counted" (gaps: [Gap; 7]) {
+  plain = "adjustable quad q length = 1m k = -2 monitor e beamline x length = 3m "
+    + "( q - ( 2 * q e ) ) monitor m at = 1m"
+  var text = "", line = 2  // `refusal` puts a line of its own first.
+  for index, token in plain.words().list() {
+    gap = gaps[index % gaps.size]
+    text.add("{token}{gap.text}")
+    line += gap.line_breaks
+  }
+
+  expect parse(text).section.expand() == parse(plain).section.expand()
+  expect parse(text).requests == parse(plain).requests
+  expect refusal("{text} \nmonitor m") == "{line + 1}:9: m is already defined"
+}
+
 test "a statement can nest 1,000 levels deep, and no more" {
   nested = "(".repeat(1000) + "a" + ")".repeat(1000)
   expect spelled("beamline main {nested}") == "a"
