@@ -32,6 +32,7 @@
   negating both leaves its matrix the same.
 - A repeat count is at least 1, a group can't be empty, and a bend's length can't be 0.
 - Names are case-sensitive. They start with a letter, and go on with letters, digits, `_` or `.`.
+- A line of the file, and so a comment, ends at LF, CR LF or CR.
 - A `matrix` is taken as it's written, whatever its determinant.
 - One statement can nest 1,000 levels deep. Lines that name other lines are limited only by the
   stack, which holds at least 10,000 of them.

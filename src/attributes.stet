@@ -3,7 +3,7 @@ import scan { Scanner }
 import ./units { Micrometers, Quantity }
 
 const key_bytes = ascii_set_where(c => c is 'a'..='z' | 'A'..='Z' | '0'..='9' | '_')
-const value_ends = ascii_set(" \t\r\n()#")
+const value_ends = ascii_set_where(c => c.is_space() or c is '(' | ')' | '#')
 
 // Each pair is removed as it's used, so that `finish` can refuse those that nothing asked for.
 pub type Attributes { start: Scanner, unused: List<Attribute> }

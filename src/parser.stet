@@ -25,7 +25,9 @@ type Parser {
 }
 
 pub fn parse(text: Str) -> Beamline {
-  var parser = Parser { input: scan.new(text.trim_prefix("\u{feff}"), scan.Comments { line: "#" }) }
+  // The scanner ends its comments and counts its lines at LF only.
+  source = text.trim_prefix("\u{feff}").replace("\r\n", "\n").replace("\r", "\n")
+  var parser = Parser { input: scan.new(source, scan.Comments { line: "#" }) }
   while parser.input.skip_to_token() is not none { parser.statement() }
 
   (name, section) = parser.beamline
