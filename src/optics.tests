@@ -56,6 +56,10 @@ test "bends have their textbook matrices" {
   expect bend(2.0, 0.0, 0.3) == drift(2.0)
 }
 
+test "a rectangular magnet of half a turn doesn't focus" {
+  expect bend(1.0, pi, pi / 2.0).has_matrix([1.0, 0.0, 0.0, 1.0])
+}
+
 // Follows a real particle through a bend by plane geometry, with no matrices. It moves on a circle
 // between the two faces, and in a straight line outside them.
 fn trace_through_bend(length: F64, angle: F64, edge: F64, beam: Beam) -> Beam {
