@@ -60,6 +60,15 @@ test "a rectangular magnet of half a turn doesn't focus" {
   expect bend(1.0, pi, pi / 2.0).has_matrix([1.0, 0.0, 0.0, 1.0])
 }
 
+test "any rectangular magnet acts as a drift" (centimeters: u8, degrees: i16) {
+  length = (F64(centimeters) + 1.0) / 100.0
+
+  // Near half a turn, the faces are almost along the beam, and each alone is a huge lens.
+  angle = (each(F64(degrees), 180.0, -180.0) + each(0.0, 1e-12, -1e-8, -1e-4)).to_radians()
+  span = if angle == 0.0 { length } else { length / angle * angle.sin() }
+  expect bend(length, angle, angle / 2.0).has_matrix([1.0, span, 0.0, 1.0])
+}
+
 // Follows a real particle through a bend by plane geometry, with no matrices. It moves on a circle
 // between the two faces, and in a straight line outside them.
 fn trace_through_bend(length: F64, angle: F64, edge: F64, beam: Beam) -> Beam {
