@@ -61,7 +61,15 @@ pub fn quadrupole(length: F64, k: F64) -> Transfer {
 pub fn bend(length: F64, angle: F64, edge: F64) -> Transfer {
   require length > 0.0
 
-  curvature = angle / length
-  face = lens(-curvature * edge.tan())
-  face.then(quadrupole(length, curvature * curvature)).then(face)
+  if angle == 0.0 { return drift(length) }
+
+  // This is a sector magnet between two thin lenses of power -tan(edge) / radius, multiplied out by
+  // hand. As `edge` nears 90 degrees those lenses grow huge, and floats couldn't cancel them.
+  diagonal = (angle - edge).cos() / edge.cos()
+  Transfer {
+    r11: diagonal,
+    r12: length * (angle.sin() / angle),
+    r21: -angle / length * (angle - 2.0 * edge).sin() / edge.cos().powi(2),
+    r22: diagonal,
+  }
 }
