@@ -45,3 +45,13 @@ awk 'BEGIN {
 }' > in
 expect_exit 0 "$PROGRAM" compile in
 expect_text out '[1 10001; 0 1]  # L0 ... L0, 10,001 elements'
+
+# The same, with each name nested 200 levels deep.
+awk 'BEGIN {
+  for (i = 1; i <= 200; i++) reversals = reversals "-"
+  print "drift L0 length=1m"
+  for (i = 1; i <= 10000; i++) printf "line L%d (%sL%d)\n", i, reversals, i - 1
+  print "beamline main (L10000)"
+}' > in
+expect_exit 0 "$PROGRAM" compile in
+expect_text out '[1 1; 0 1]  # L0'
