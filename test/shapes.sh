@@ -1,0 +1,33 @@
+#!/bin/sh
+# Gives the built program, $PROGRAM, files of extreme shapes. None may crash it or keep it busy.
+set -eu
+
+# Writes a file of $1 lines that each have the items $2, and a beamline with the items $3. In both,
+# @ stands for the line before.
+write_chain() {
+  awk -v count="$1" -v items="$2" -v top="$3" 'BEGIN {
+    sub(/@/, "L%d", items)
+    print "drift D length=1m line L0 (D)"
+    for (i = 1; i <= count; i++) printf "line L%d (" items ")\n", i, i - 1
+    gsub(/@/, "L" count, top)
+    print "beamline main (" top ")"
+  }' > in
+}
+
+# Each file should take about a second of CPU time. One whose cost is quadratic would take minutes.
+compile() {
+  (ulimit -t 20; exec "$PROGRAM" compile in) > out 2>&1
+}
+
+expect_meters() {
+  compile && grep -qF "map     [1 $1; 0 1]" out || {
+    echo "expected a drift of $1 m from lines like '$(sed -n 2p in)', but got: $(head -n 3 out)"
+    exit 1
+  }
+}
+
+# Sections nest to any depth through their names, in each way that they can nest.
+for items in '@ D' 'D @' '-@ D' '-(D -@)' '1*@ D' 'D ((@))'; do
+  write_chain 1000000 "$items" @
+  expect_meters 1000001
+done
