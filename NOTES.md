@@ -34,7 +34,6 @@
 - Names are case-sensitive. They start with a letter, and go on with letters, digits, `_` or `.`.
 - A line of the file, and so a comment, ends at LF, CR LF or CR.
 - A `matrix` is taken as it's written, whatever its determinant.
-- One statement can nest 1,000 levels deep. Lines that name other lines are limited only by the
-  stack, which holds at least 10,000 of them.
+- One statement can nest 1,000 levels deep. Lines that name other lines can nest to any depth.
 - The whole expansion is held in memory, at 16 bytes or more for each element. If memory can't be
   allocated, the tool stops with exit code 102.

@@ -39,6 +39,21 @@ spec fn copies(elements: [Element], times: Int) -> [Element] {
   if times <= 0 { [] } else { copies(elements, times - 1) + elements }
 }
 
+proof fn first_copy(elements: [Element], times: Int) {
+  require times > 0
+
+  claim identical(copies(elements, times), elements + copies(elements, times - 1))
+}
+
+proof fn reversed_copies(elements: [Element], times: Int) {
+  claim identical(copies(elements, times).reversed(), copies(elements.reversed(), times))
+
+  if times > 0 {
+    reversed_copies(elements, times - 1)
+    first_copy(elements.reversed(), times)
+  }
+}
+
 pub fn single(element: Element) -> Section {
   claim identical(beam_order(result.shape), [element])
 
@@ -82,21 +97,66 @@ pub fn Section.expand(self) -> List<Element> {
 
   var elements = List<Element>()
   elements.reserve(@count)  // A line that's far too large for memory fails at once.
-  @append_to(edit elements)
+
+  // Names let sections nest deeper than calls can, so this keeps a stack of its own.
+  var stack: List<Visit> = [Visit { shape: @shape, is_backward: false }]
+  while stack.pop() is some(visit) {
+    invariant identical(elements + still_to_come(stack), beam_order(@shape))
+
+    unfold(visit, edit elements, edit stack)
+  }
+
   elements
 }
 
-fn Section.append_to(self, edit elements: List<Element>) {
-  claim identical(elements, old elements + beam_order(@shape))
+// A section that the beam has yet to go through, some number of times in a row.
+data Visit { shape: Shape, is_backward: Bool, times: Times = 1 }
 
-  match @shape {
+spec fn facing(elements: [Element], is_backward: Bool) -> [Element] {
+  if is_backward { elements.reversed() } else { elements }
+}
+
+spec fn met_on(visit: Visit) -> [Element] {
+  copies(facing(beam_order(visit.shape), visit.is_backward), visit.times)
+}
+
+// The elements of a stack of visits, whose last is made first.
+spec fn still_to_come(stack: [Visit]) -> [Element] {
+  top = stack.last() else return []
+  met_on(top) + still_to_come(stack[..stack.size - 1])
+}
+
+// Turns a visit into an element, or into visits to its parts.
+fn unfold(visit: Visit, edit elements: List<Element>, edit stack: List<Visit>) {
+  claim identical(
+    elements + still_to_come(stack),
+    old elements + met_on(visit) + still_to_come(old stack),
+  )
+
+  is_backward = visit.is_backward
+  proof first_copy(facing(beam_order(visit.shape), is_backward), visit.times)
+  if visit.times > 1 { stack.push(Visit { ..visit, times: visit.times - 1 }) }
+  match visit.shape {
     :single(element) => elements.push(element)
-    :sequence(parts) => for part in parts.value { part.append_to(edit elements) }
-    :repeated(times, body) => for _ in 0..times { body.value.append_to(edit elements) }
-    :reversed(body) => {
-      start = elements.size
-      body.value.append_to(edit elements)
-      elements[start..].reverse()
+    :sequence(parts) => push_parts(parts.value, is_backward, edit stack)
+    :repeated(times, body) => {
+      proof reversed_copies(beam_order(body.shape), times)
+      stack.push(Visit { shape: body.shape, is_backward, times })
     }
+    :reversed(body) => stack.push(Visit { shape: body.shape, is_backward: not is_backward })
+  }
+}
+
+// The part that the beam meets first goes on top.
+fn push_parts(parts: [Section], is_backward: Bool, edit stack: List<Visit>) {
+  claim identical(
+    still_to_come(stack),
+    facing(parts.flat_map(part => beam_order(part.shape)), is_backward) + still_to_come(old stack),
+  )
+
+  if is_backward {
+    for part in parts { stack.push(Visit { shape: part.shape, is_backward }) }
+  } else {
+    for part in reverse parts { stack.push(Visit { shape: part.shape, is_backward }) }
   }
 }
