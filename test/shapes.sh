@@ -31,3 +31,7 @@ for items in '@ D' 'D @' '-@ D' '-(D -@)' '1*@ D' 'D ((@))'; do
   write_chain 1000000 "$items" @
   expect_meters 1000001
 done
+
+# The way down to an element isn't walked again for each of its copies.
+write_chain 100000 @ '1000000*@'
+expect_meters 1000000
