@@ -33,5 +33,9 @@ for items in '@ D' 'D @' '-@ D' '-(D -@)' '1*@ D' 'D ((@))'; do
 done
 
 # The way down to an element isn't walked again for each of its copies.
-write_chain 100000 @ '1000000*@'
-expect_meters 1000000
+for items in '@' '-@' '1*@' '-(1*(@))'; do
+  for top in '1000000*@' '-500000*(@ -@)'; do
+    write_chain 100000 "$items" "$top"
+    expect_meters 1000000
+  done
+done
