@@ -8,6 +8,8 @@ pub type Section { shape: Shape, pub readonly length: Micrometers, count: Count 
   claim @length == total_length(beam_order(@shape))
   claim @count == beam_order(@shape).size
 
+// The functions that build a section leave out a group of one, a single repeat and a double
+// reversal. So expanding it takes only a few visits for each element.
 type Shape =
   | single(Element)
   | sequence(Frozen<List<Section>>)
@@ -65,6 +67,8 @@ pub fn sequence(take parts: List<Section>) -> Section {
     identical(beam_order(result.shape), (old parts).flat_map(part => beam_order(part.shape)))
   }
 
+  if parts is [only] { return only }
+
   var length: Micrometers = 0, count: Count = 0
   for part in parts {
     length = length.checked_add(part.length) else fail TooLarge.length
@@ -79,6 +83,8 @@ pub fn Section.repeated(self, times: Times) -> Section {
     identical(beam_order(result.shape), copies(beam_order(@shape), times))
   }
 
+  if times == 1 { return self }
+
   length = @length.checked_mul(times) else fail TooLarge.length
   product = @count.checked_mul(times) else fail TooLarge.count
   count = Count.of(product) else fail TooLarge.count
@@ -88,6 +94,7 @@ pub fn Section.repeated(self, times: Times) -> Section {
 pub fn Section.reversed(self) -> Section {
   claim identical(beam_order(result.shape), beam_order(@shape).reversed())
 
+  if @shape is :reversed(body) { return body.value }
   Section { shape: :reversed(Frozen.of(self)), length: @length, count: @count }
 }
 
