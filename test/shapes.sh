@@ -39,3 +39,11 @@ for items in '@' '-@' '1*@' '-(1*(@))'; do
     expect_meters 1000000
   done
 done
+
+# One statement has a million different parameters.
+awk 'BEGIN {
+  print "drift D length=1m"
+  for (i = 1; i <= 1000000; i++) printf "p%d=1\n", i
+}' > in
+compile || test $? = 1
+echo 'beamline: in:2:1: a drift has no p1' | diff - out
