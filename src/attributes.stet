@@ -6,12 +6,12 @@ const key_bytes = ascii_set_where(c => c is 'a'..='z' | 'A'..='Z' | '0'..='9' | 
 const value_ends = ascii_set_where(c => c.is_space() or c is '(' | ')' | '#')
 
 // Each pair is removed as it's used, so that `finish` can refuse those that nothing asked for.
-pub type Attributes { start: Scanner, unused: List<Attribute> }
+pub type Attributes { start: Scanner, unused: Map<Text, Attribute> }
 
-data Attribute { key: Text, value: Text, offset: Size }
+data Attribute { value: Text, offset: Size }
 
 pub fn read(edit input: Scanner) -> Attributes {
-  var found = Attributes { start: input, unused: [] }
+  var found = Attributes { start: input, unused: Map() }
   loop {
     // A word with no `=` after it begins the next statement, so look ahead in a copy.
     var ahead = copy input
@@ -22,12 +22,12 @@ pub fn read(edit input: Scanner) -> Attributes {
     if found.has(key) { fail input.error_at(offset, "{key} is given twice") }
 
     _ = ahead.skip_to_token()
-    found.unused.push(Attribute { key, value: ahead.eat_until_one_of(value_ends), offset })
+    found.unused[key] = Attribute { value: ahead.eat_until_one_of(value_ends), offset }
     input = ahead
   }
 }
 
-pub fn Attributes.has(self, key: Str) -> Bool { @unused.any(pair => pair.key == key) }
+pub fn Attributes.has(self, key: Str) -> Bool { @unused.has(key) }
 
 pub fn Attributes.length(edit self, key: Str) -> Micrometers {
   pair = @remove(key)
@@ -44,12 +44,13 @@ pub fn Attributes.float(edit self, key: Str, quantity: Quantity) -> F64 {
 }
 
 pub fn Attributes.finish(self, keyword: Str) {
-  if @unused.first() is some(pair) {
-    fail @start.error_at(pair.offset, "a {keyword} has no {pair.key}")
+  if @unused.entry_list().first() is some(entry) {
+    fail @start.error_at(entry.value.offset, "a {keyword} has no {entry.key}")
   }
 }
 
 fn Attributes.remove(edit self, key: Str) -> Attribute {
-  index = @unused.find_where(pair => pair.key == key) else fail @start.error("{key}= is missing")
-  @unused.remove(index)
+  pair = @unused.get(key) else fail @start.error("{key}= is missing")
+  @unused.retain((other, _) => other != key)  // The rest stay in the file's order.
+  pair
 }
