@@ -86,6 +86,8 @@ pub spec fn keeps_order(placed: [Element], line: [Element], requests: [Request])
 }
 
 pub fn by_distance(requests: [Request]) -> List<Request> {
+  claim is_permutation(result, requests)
+
   // Two at one distance stay in the order that they were asked for.
   claim every j in 0..result.size {
     every i in 0..j {

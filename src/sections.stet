@@ -56,6 +56,11 @@ proof fn reversed_copies(elements: [Element], times: Int) {
   }
 }
 
+// An Int can hold the elements' length, and a List can hold them all.
+spec fn fits(elements: [Element]) -> Bool {
+  total_length(elements) <= Int.max_value() and elements.size <= Size.max_items()
+}
+
 pub fn single(element: Element) -> Section {
   claim identical(beam_order(result.shape), [element])
 
@@ -63,6 +68,7 @@ pub fn single(element: Element) -> Section {
 }
 
 pub fn sequence(take parts: List<Section>) -> Section {
+  claim succeeds == fits((old parts).flat_map(part => beam_order(part.shape)))
   claim if succeeds {
     identical(beam_order(result.shape), (old parts).flat_map(part => beam_order(part.shape)))
   }
@@ -79,6 +85,7 @@ pub fn sequence(take parts: List<Section>) -> Section {
 }
 
 pub fn Section.repeated(self, times: Times) -> Section {
+  claim succeeds == fits(copies(beam_order(@shape), times))
   claim if succeeds {
     identical(beam_order(result.shape), copies(beam_order(@shape), times))
   }
