@@ -12,6 +12,7 @@ pub fn lay_out(beamline: Beamline) -> List<Element> {
   claim succeeds == every request in beamline.requests { monitors.has_room(line, request.at) }
   claim if succeeds { total_length(result) == beamline.section.length }
   claim if succeeds { monitors.is_placement(result, line, beamline.requests) }
+  claim if succeeds { monitors.keeps_drifts(result, line, beamline.requests) }
   claim if succeeds {
     monitors.keeps_order(result, line, monitors.by_distance(beamline.requests))
   }

@@ -85,6 +85,31 @@ pub spec fn keeps_order(placed: [Element], line: [Element], requests: [Request])
   }
 }
 
+// The name of the element that covers the micrometer after this distance.
+spec fn name_at(line: [Element], at: Int) -> Text? {
+  last = try line.last()
+  before = line[..line.size - 1]
+  if total_length(before) <= at < total_length(line) { last.name } else { name_at(before, at) }
+}
+
+// An element of some length starts at this distance.
+spec fn starts_at(line: [Element], at: Int) -> Bool {
+  claim if result { at < total_length(line) }
+
+  last = line.last() else return false
+  before = line[..line.size - 1]
+  starts_at(before, at) or (last.length > 0 and total_length(before) == at)
+}
+
+// A drift is split only where a monitor is wanted, its pieces keep its name, and none are joined.
+pub spec fn keeps_drifts(placed: [Element], line: [Element], requests: [Request]) -> Bool {
+  every at in 0..total_length(placed) {
+    name_at(placed, at) == name_at(line, at)
+      and starts_at(placed, at)
+        == (starts_at(line, at) or requests.any(request => request.at == at))
+  }
+}
+
 pub fn by_distance(requests: [Request]) -> List<Request> {
   claim is_permutation(result, requests)
 
@@ -103,6 +128,7 @@ pub fn place(line: [Element], requests: [Request]) -> List<Element> {
   claim succeeds == every request in requests { has_room(line, request.at) }
   claim if succeeds { total_length(result) == total_length(line) }
   claim if succeeds { is_placement(result, line, requests) }
+  claim if succeeds { keeps_drifts(result, line, requests) }
   claim if succeeds { keeps_order(result, line, by_distance(requests)) }
 
   queue = by_distance(requests)
@@ -116,6 +142,7 @@ pub fn place(line: [Element], requests: [Request]) -> List<Element> {
     invariant is_placement(placed, line[..index], queue[..next])
     invariant every i in 0..next { queue[i].at < reached }
     invariant keeps_order(placed, line[..index], queue[..next])
+    invariant keeps_drifts(placed, line[..index], queue[..next])
 
     start = reached
     end = start + item.length
@@ -129,6 +156,9 @@ pub fn place(line: [Element], requests: [Request]) -> List<Element> {
       invariant reached == start or reached < end
       invariant every i in 0..next { queue[i].at < end }
       invariant keeps_order(placed, line[..index], queue[..next])
+      invariant every i in 0..next { queue[i].at <= reached }
+      invariant reached == start or (next > 0 and queue[next - 1].at == reached)
+      invariant keeps_drifts(placed, line[..index + 1], queue[..next])
 
       request = queue[next]
       if request.at > reached {
@@ -151,6 +181,7 @@ pub fn place(line: [Element], requests: [Request]) -> List<Element> {
     invariant every i in 0..index { has_room(line, queue[i].at) }
     invariant is_placement(placed, line, queue[..index])
     invariant keeps_order(placed, line, queue[..index])
+    invariant keeps_drifts(placed, line, queue[..index])
 
     request = queue[index]
     if request.at > reached { fail Misplaced.past_end(request, reached) }
