@@ -2,11 +2,23 @@
 
 ## Open questions
 - Does reversing a section also turn each element around? Here it only reverses their order. Every
-  built-in magnet is the same from both ends, so this matters only for a `matrix` element.
+  built-in magnet is the same from both ends, so this matters only for a `matrix` element whose
+  r11 and r22 differ. If A is the matrix of `(D L)`, `-A` doesn't act as `-(D L)` does. Turning it
+  around would swap those two.
 - Is one transverse plane enough? The spec speaks of "position and angle", so a file describes one
   plane, at the design energy.
 - Should each copy of a repeated adjustable magnet have its own setting? Here the copies share one,
   as magnets on one power supply do. Magnets that are set apart need different names.
+- Should a reading that's lost to rounding be flagged? Here it's printed like any other. A line that
+  magnifies the beam 3 million times and then shrinks it again can be off by 0.03%, and at 500
+  million times by more than the reading. The alternative is to estimate the error, and warn.
+- Should an overflow hide the readings before it? Here it refuses the whole prediction, even for a
+  map after the last monitor. The alternative is to print the good readings, and then fail.
+- Should a bend's `edge` have to be under 90 degrees? Here any angle is taken. At 90 the face lies
+  along the beam, and unless the magnet is rectangular, its matrix is huge and means nothing.
+- Should a repeated `--position` or `--angle` be refused, as a repeated setting is? Here the last
+  one counts.
+- Should there be a limit on a line's elements? Here a mistyped repeat count can use up the memory.
 
 ## Rules that must always hold
 1. The expanded elements add up to my line's length, to the micrometer, before and after monitors
@@ -17,8 +29,8 @@
 4. A monitor ends up exactly where I asked, or I'm told why it can't. Placing it never moves or
    cuts a magnet.
 5. The program is as short as it can be: each fixed stretch is a single matrix.
-6. The short program predicts what I'd get by following the beam through every element, and no
-   setting changes a reading upstream of its magnet.
+6. The short program predicts what I'd get by following the beam through every element, up to
+   rounding, and no setting changes a reading upstream of its magnet.
 
 ## Other rules
 - A monitor with `at=` goes after any elements of no length at the same distance, so it sees their
@@ -27,7 +39,6 @@
 - The pieces of a split drift keep its name, and each counts as an element.
 - A line with no monitors is valid, and its prediction is just the table's heading.
 - A setting is refused if it's given twice, or isn't for an adjustable magnet in the beamline.
-- If `--position` or `--angle` is given twice, the last one counts.
 - A bend with a negative `angle` turns the other way. Its `edge` is signed like its `angle`, so
   negating both leaves its matrix the same.
 - A repeat count is at least 1, a group can't be empty, and a bend's length can't be 0.
@@ -35,5 +46,5 @@
 - A line of the file, and so a comment, ends at LF, CR LF or CR.
 - A `matrix` is taken as it's written, whatever its determinant.
 - One statement can nest 1,000 levels deep. Lines that name other lines can nest to any depth.
-- The whole expansion is held in memory, at 16 bytes or more for each element. If memory can't be
-  allocated, the tool stops with exit code 102.
+- The whole expansion is held in memory, at 16 bytes or more for each element. `expand` holds its
+  listing too.

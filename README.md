@@ -35,7 +35,8 @@ kicks, which are shown as `+ [position; angle]`. `--position` and `--angle` desc
 beam, and are 0 by default. `beamline expand FILE` lists every element, and FILE may be `-`.
 
 The exit code is 1 for a mistake in the beamline or a result that overflows, 2 for a wrong option
-or setting or a file that can't be read, and 3 if the output can't be written.
+or setting or a file that can't be read, and 3 if the output can't be written. It's 102 if memory
+can't be allocated, and 141 if the output's reader goes away, as after `| head`.
 
 ## Describing a line
 
@@ -82,10 +83,12 @@ This is examples/transfer.beam:
 The proofs start at the parsed file and the list of settings, and stop before anything is printed.
 They cover every beamline, in the runs that finish: none says that a line will fit in memory.
 - Expansion gives the elements in the order that the sections describe, through any nesting,
-  repeating and reversing.
+  repeating and reversing. A section is refused as too large just when it has 2^63 micrometers or
+  more, or more than 2^48 elements.
 - Their lengths add up exactly to the line's, also after placing monitors and after combining.
 - Each monitor is placed exactly where it was asked for, and no magnet or other monitor is moved,
   cut or lost. Placing is refused only inside a magnet or past the end.
+- A drift is split only where a monitor is asked for, and its pieces keep its name.
 - At one distance, the line's own elements of no length keep their order, and the monitors with `at`
   follow in the order that the parser lists them. That it lists them as the file does is only tested.
 - The program's steps cover every element once, in order. Each monitor and each adjustable magnet
@@ -108,9 +111,10 @@ They cover every beamline, in the runs that finish: none says that a line will f
 - Parsing the file and the command line, passing each stage's result to the next in src/main.stet,
   printing, and the exit codes. The tests run this page's examples, and compare all of their output.
 - The magnets' formulas: a quad's against its equation of motion, and a bend's, in both directions,
-  against a particle that's traced by geometry.
+  against a particle that's traced by geometry. A rectangular bend has to act as a drift.
 - That the reduced program agrees, up to float rounding, with a model that walks the beam through
   every element while several magnets are set. No limit on that rounding is proved.
+- That ten million elements, or sections nested a million deep, neither crash nor stall the tool.
 
 ## What's checked at run time
 
