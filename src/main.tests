@@ -53,6 +53,27 @@ test "a file that's wrong exits with 1, and one that's missing with 2" with scen
   })
 }
 
+test "a bend with an impossible face is refused, even if it isn't used" with scenarios {
+  command = each("expand -", "compile -", "predict - --position 1mm")
+  bend = "bend B length=1m angle=6deg edge={each("90deg", "3rad", "-3rad")}"
+  line = "{bend}\nmonitor M\nbeamline L ({each("B M", "M")})"
+  with_tool(() => {
+    expect run_command(command, input: line)
+      == refuses(1, "<stdin>:1:29: edge must be less than 90 degrees either way")
+  })
+}
+
+test "a bend with a steep face is predicted" with scenarios {
+  line = "bend B length=1m angle=6deg edge=89deg monitor M beamline L (B M)"
+  expected = """
+    monitor    at (m)  position (mm)  angle (mrad)
+    M        1.000000       6.982954     47.849046
+    """
+  with_tool(() => {
+    expect run_command("predict - --position 1mm", input: line) == prints(expected)
+  })
+}
+
 test "a reader that goes away ends the tool with 141" with scenarios {
   with_tool(() => {
     process = scenarios.start_command("expand demo")
