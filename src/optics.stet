@@ -1,4 +1,5 @@
 // Linear optics in one plane, in meters and radians.
+import ./units { AcuteAngle }
 
 // The beam's offset from the design path, and its angle to it.
 pub data Beam { position: F64 = 0.0, angle: F64 = 0.0 }
@@ -57,8 +58,9 @@ pub fn quadrupole(length: F64, k: F64) -> Transfer {
 }
 
 // A dipole that bends the design path by `angle`, in this plane. Both of its faces are turned by
-// `edge`, which is 0 for a sector magnet and half of `angle` for a rectangular one.
-pub fn bend(length: F64, angle: F64, edge: F64) -> Transfer {
+// `edge`, which is 0 for a sector magnet and half of `angle` for a rectangular one. At 90 degrees
+// a face would lie along the beam, which couldn't enter it.
+pub fn bend(length: F64, angle: F64, edge: AcuteAngle) -> Transfer {
   require length > 0.0
 
   if angle == 0.0 { return drift(length) }

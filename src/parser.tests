@@ -87,8 +87,39 @@ test "each strength and angle keeps its sign and its size" (first: i8, second: i
   expect defined("quad x length=2m k={a}").kind == :fixed(optics.quadrupole(2.0, a))
   expect defined("lens x power={a}").kind == :fixed(optics.lens(a))
   expect defined("kicker x length=2m kick={a}rad").kind == :fixed(optics.kicker(2.0, a))
-  expect defined("bend x length=2m angle={a}rad edge={b}rad")
-    == element("x", 2_000_000, :fixed(optics.bend(2.0, a, b)))
+
+  bend = "bend x edge={b}rad length=2m angle={a}rad"
+  if b.abs() <= 1.5 {
+    expect defined(bend) == element("x", 2_000_000, :fixed(optics.bend(2.0, a, b)))
+  } else {
+    expect refusal(bend) == impossible_edge
+  }
+}
+
+const impossible_edge = "2:8: edge must be less than 90 degrees either way"
+
+test "a bend is refused just when its edge is 90 degrees or more" (angle: i16, drawn: i16) {
+  degrees = each(drawn, drawn % 90, 89, 90, 91, -89, -90, -91, 180, 360)
+
+  // These are rounded up, so that 90 of them make at least a right angle.
+  (unit, one_degree) =
+    each(("deg", 1.0), ("rad", 0.0174532926), ("mrad", 17.4532926), ("urad", 17453.2926))
+  bend = "bend x edge={F64(degrees) * one_degree}{unit} length=1m angle={angle}deg"
+  expect refusal("{bend} beamline main ({each("x", "a")})")
+    == if -90 < degrees < 90 { "accepted" } else { impossible_edge }
+}
+
+test "converting an edge's unit doesn't carry it across 90 degrees" {
+  (just_under, at_least) = each(
+    ("89.99999999999999deg", "90deg"),
+    ("1.5707963267948963rad", "1.57079632679489661924rad"),
+    ("1570.7963267948963mrad", "1570.79632679489661924mrad"),
+    ("1570796.3267948963urad", "1570796.32679489661924urad"),
+  )
+  sign = each("", "+", "-")
+  rest = "length=1m angle={each("0deg", "6deg", "180deg")} beamline main (x)"
+  expect refusal("bend x edge={sign}{just_under} {rest}") == "accepted"
+  expect refusal("bend x edge={sign}{at_least} {rest}") == impossible_edge
 }
 
 test "a declared length has to be right to the micrometer" {
@@ -106,6 +137,7 @@ test "a mistake in a definition is reported with its place" {
   expect refusal("lens x power=1 length=1m") == "2:16: a lens has no length"
   expect refusal("drift x length=0.5um").starts_with("2:9: length must be 0 or more whole micro")
   expect refusal("kicker x length=0m kick=1").starts_with("2:20: kick must be an angle in rad")
+  expect refusal("bend x edge=1 length=1m angle=1deg").starts_with("2:8: edge must be an angle in")
   expect refusal("bend x length=0m angle=1deg") == "2:1: a bend's length can't be 0"
   expect refusal("adjustable monitor x") == "2:1: only a quad, a lens or a kicker can be adjustable"
 }

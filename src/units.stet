@@ -5,6 +5,9 @@ import printf
 
 pub type Micrometers = Int where it >= 0
 
+// An angle in radians that's less than 90 degrees either way.
+pub type AcuteAngle = F64 where it.abs() < pi / 2.0
+
 type Meters = Decimal(6)
 type Centimeters = Decimal(4)
 type Millimeters = Decimal(3)
