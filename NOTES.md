@@ -14,8 +14,6 @@
   million times by more than the reading. The alternative is to estimate the error, and warn.
 - Should an overflow hide the readings before it? Here it refuses the whole prediction, even for a
   map after the last monitor. The alternative is to print the good readings, and then fail.
-- Should a bend's `edge` have to be under 90 degrees? Here any angle is taken. At 90 the face lies
-  along the beam, and unless the magnet is rectangular, its matrix is huge and means nothing.
 - Should a repeated `--position` or `--angle` be refused, as a repeated setting is? Here the last
   one counts.
 - Should there be a limit on a line's elements? Here a mistyped repeat count can use up the memory.
@@ -31,6 +29,7 @@
 5. The program is as short as it can be: each fixed stretch is a single matrix.
 6. The short program predicts what I'd get by following the beam through every element, up to
    rounding, and no setting changes a reading upstream of its magnet.
+7. No answer is ever printed for a file with a bend whose edge is 90 degrees or more either way.
 
 ## Other rules
 - A monitor with `at=` goes after any elements of no length at the same distance, so it sees their
@@ -41,6 +40,7 @@
 - A setting is refused if it's given twice, or isn't for an adjustable magnet in the beamline.
 - A bend with a negative `angle` turns the other way. Its `edge` is signed like its `angle`, so
   negating both leaves its matrix the same.
+- An `edge` that floats can't tell from 90 degrees, such as `1.5707963267948966rad`, counts as 90.
 - A repeat count is at least 1, a group can't be empty, and a bend's length can't be 0.
 - Names are case-sensitive. They start with a letter, and go on with letters, digits, `_` or `.`.
 - A line of the file, and so a comment, ends at LF, CR LF or CR.

@@ -74,6 +74,8 @@ This is examples/transfer.beam:
 
 - `adjustable` can go before `quad`, `lens` or `kicker`. The strength in the file is used unless
   `--set` gives another, and all the copies of a magnet share it.
+- A bend's `edge` must be less than 90 degrees either way, in any unit, even if the beamline doesn't
+  use that bend. So a rectangular magnet turns by less than 180 degrees. `angle` itself has no bound.
 - An item is a name that's defined above, a group `(A B)`, a repeat `3*A` or a reversal `-A`.
 - Lengths are in `m`, `cm`, `mm` or `um`, and must be whole micrometers. Angles are in `rad`,
   `mrad`, `urad` or `deg`. Line breaks are free, and `#` starts a comment.

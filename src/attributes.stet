@@ -1,6 +1,6 @@
 // The `key=value` pairs that follow a name in a beamline file.
 import scan { Scanner }
-import ./units { Micrometers, Quantity }
+import ./units { AcuteAngle, Micrometers, Quantity }
 
 const key_bytes = ascii_set_where(c => c is 'a'..='z' | 'A'..='Z' | '0'..='9' | '_')
 const value_ends = ascii_set_where(c => c.is_space() or c is '(' | ')' | '#')
@@ -41,6 +41,16 @@ pub fn Attributes.float(edit self, key: Str, quantity: Quantity) -> F64 {
   pair = @remove(key)
   quantity.read(pair.value)
     else fail @start.error_at(pair.offset, "{key} must be {quantity.description}")
+}
+
+pub fn Attributes.acute_angle(edit self, key: Str) -> AcuteAngle {
+  pair = @remove(key)
+  if Quantity.angle.read(pair.value) is none {
+    fail @start.error_at(pair.offset, "{key} must be {Quantity.angle.description}")
+  }
+
+  units.read_acute_angle(pair.value)
+    else fail @start.error_at(pair.offset, "{key} must be less than 90 degrees either way")
 }
 
 pub fn Attributes.finish(self, keyword: Str) {

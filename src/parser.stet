@@ -10,7 +10,7 @@ import ./elements { Element, Family, Knob, element }
 import ./monitors { Request }
 import ./optics { Transfer }
 import ./sections { Section, Times }
-import ./units { Micrometers }
+import ./units { AcuteAngle, Micrometers }
 
 const digits = ascii_set("0123456789")
 const name_bytes = ascii_set_where(c => c is 'a'..='z' | 'A'..='Z' | '0'..='9' | '_' | '.')
@@ -104,7 +104,7 @@ fn Parser.bend(self, name: Str, start: Size, edit given: Attributes) -> Element 
   length = given.length("length")
   if length == 0 { fail @input.error_at(start, "a bend's length can't be 0") }
   angle = given.float("angle", :angle)
-  edge = if given.has("edge") { given.float("edge", :angle) } else { 0.0 }
+  edge: AcuteAngle = if given.has("edge") { given.acute_angle("edge") } else { 0.0 }
   element(name, length, :fixed(optics.bend(units.in_meters(length), angle, edge)))
 }
 

@@ -54,9 +54,29 @@ table scale(quantity: Quantity, unit: Str) -> F64? {
   _       | _      => none
 }
 
-pub fn Quantity.read(self, text: Str) -> F64? {
+fn number_and_unit(text: Str) -> (F64, Str)? {
   unit_start = (try text.bytes.find_last_where(byte => not byte.is_letter())) + 1
-  (try text[..unit_start].to_float()) * (try scale(self, text[unit_start..]))
+  (try text[..unit_start].to_float(), text[unit_start..])
+}
+
+pub fn Quantity.read(self, text: Str) -> F64? {
+  (number, unit) = try number_and_unit(text)
+  number * (try scale(self, unit))
+}
+
+table right_angle(unit: Str) -> F64? {
+  "rad"  => 1.57079632679489661923
+  "mrad" => 1570.79632679489661923
+  "urad" => 1570796.32679489661923
+  "deg"  => 90.0
+  else   => none
+}
+
+pub fn read_acute_angle(text: Str) -> AcuteAngle? {
+  // Compare it as it's written too, since converting a right angle can round it to an acute one.
+  (number, unit) = try number_and_unit(text)
+  if number.abs() >= (try right_angle(unit)) { return none }
+  AcuteAngle.of(try Quantity.angle.read(text))
 }
 
 // Prints a value in meters or radians to nine digits, in a form that `read` accepts.
