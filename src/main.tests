@@ -74,6 +74,16 @@ test "a bend with a steep face is predicted" with scenarios {
   })
 }
 
+test "a beamline with too many elements is refused by every command" with scenarios {
+  command = each("expand -", "compile -", "predict -")
+  definitions = "drift D length=1um\nmonitor M\nline half (10000*(1000*D))"
+  (items, count) = each(("100000000000*D M", "100,000,000,001"), ("half M -half", "20,000,001"))
+  with_tool(() => {
+    expect run_command(command, input: "{definitions}\nbeamline L ({items})")
+      == refuses(1, "<stdin>:4:1: L has {count} elements, but the limit is 20,000,000")
+  })
+}
+
 test "a reader that goes away ends the tool with 141" with scenarios {
   with_tool(() => {
     process = scenarios.start_command("expand demo")
