@@ -128,6 +128,32 @@ test "a declared length has to be right to the micrometer" {
     == "2:1: x is declared as 2.004007 m, but its elements add up to 2.004006 m"
 }
 
+test "a beamline is refused just when it has more than 20,000,000 elements" (cells: u16, off: i8) {
+  count = 20_000_000 + each(Int(off), 0, 1)
+  times = Int(cells) + 1
+
+  // A monitor in a line counts. One with `at`, the drift that it splits and a spare line add
+  // nothing.
+  text = """
+    monitor m monitor s at=1um line cell (a -2*(m b)) line spare (100000000000*c)
+    beamline x ({times}*-cell {count - 5 * times}*{each("c", "m")})
+    """
+  too_many = "3:1: x has {count.with_commas()} elements, but the limit is 20,000,000"
+  expect refusal(text) == if count <= 20_000_000 { "accepted" } else { too_many }
+}
+
+test "a runaway count is reported before the declared length that it spoils" {
+  expect refusal("beamline x length=3m (30000000*a)")
+    == "2:1: x has 30,000,000 elements, but the limit is 20,000,000"
+}
+
+test "a beamline that's too large to count is refused as any such section is" {
+  expect refusal("beamline x (10000000000000*a)")
+    == "2:1: this section is too long to count in micrometers"
+  expect refusal("beamline x ({each("281474976710657", "99999999999999999999")}*c)")
+    == "2:1: this section has too many elements to expand"
+}
+
 test "a mistake in a definition is reported with its place" {
   expect refusal("sextupole x").starts_with("2:1: expected drift, quad")
   expect refusal("drift 1x") == "2:7: expected a name that starts with a letter"

@@ -105,7 +105,11 @@ pub fn Section.reversed(self) -> Section {
   Section { shape: :reversed(Frozen.of(self)), length: @length, count: @count }
 }
 
+pub spec fn Section.is_within_limit(self) -> Bool { beam_order(@shape).size <= 20_000_000 }
+
 pub fn Section.expand(self) -> List<Element> {
+  proved require @is_within_limit()
+
   claim identical(result, beam_order(@shape))
   claim total_length(result) == @length
 

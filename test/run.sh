@@ -35,7 +35,8 @@ fi
 
 # No machine has the memory for 2^48 elements.
 echo 'monitor M beamline main (281474976710656*M)' > in
-expect_exit 102 "$PROGRAM" expand in
+expect_exit 1 "$PROGRAM" expand in
+expect_text err 'in:1:11: main has 281,474,976,710,656 elements, but the limit is 20,000,000'
 
 # Each of 10,000 lines names the one before it.
 awk 'BEGIN {
