@@ -16,7 +16,6 @@
   map after the last monitor. The alternative is to print the good readings, and then fail.
 - Should a repeated `--position` or `--angle` be refused, as a repeated setting is? Here the last
   one counts.
-- Should there be a limit on a line's elements? Here a mistyped repeat count can use up the memory.
 
 ## Rules that must always hold
 1. The expanded elements add up to my line's length, to the micrometer, before and after monitors
@@ -30,6 +29,8 @@
 6. The short program predicts what I'd get by following the beam through every element, up to
    rounding, and no setting changes a reading upstream of its magnet.
 7. No answer is ever printed for a file with a bend whose edge is 90 degrees or more either way.
+8. A beamline of more than 20,000,000 elements is never expanded, and none within that limit is
+   refused for its count.
 
 ## Other rules
 - A monitor with `at=` goes after any elements of no length at the same distance, so it sees their
@@ -46,5 +47,6 @@
 - A line of the file, and so a comment, ends at LF, CR LF or CR.
 - A `matrix` is taken as it's written, whatever its determinant.
 - One statement can nest 1,000 levels deep. Lines that name other lines can nest to any depth.
-- The whole expansion is held in memory, at 16 bytes or more for each element. `expand` holds its
-  listing too.
+- Any section of 2^63 micrometers or more, or of more than 2^48 elements, is refused as too large,
+  even if it isn't used. A beamline is checked for that first, then for its limit of elements, and
+  then against its declared `length`. Only a file's first mistake is reported.

@@ -15,7 +15,8 @@ import ./units { AcuteAngle, Micrometers }
 const digits = ascii_set("0123456789")
 const name_bytes = ascii_set_where(c => c is 'a'..='z' | 'A'..='Z' | '0'..='9' | '_' | '.')
 
-pub data Beamline { name: Text, section: Section, requests: List<Request> }
+pub type Beamline { pub name: Text, pub readonly section: Section, pub requests: List<Request> }
+  claim @section.is_within_limit()
 
 type Parser {
   input: Scanner,
@@ -23,6 +24,7 @@ type Parser {
   requests: Map<Text, Request> = Map(),
   beamline: (Text, Section)? = none,
 }
+  claim if @beamline is some((_, section)) { section.is_within_limit() }
 
 pub fn parse(text: Str) -> Beamline {
   // The scanner ends its comments and counts its lines at LF only.
@@ -60,7 +62,7 @@ fn Parser.statement(edit self) {
     :magnet(family) => sections.single(magnet(name, family, is_adjustable, edit given))
     :bend => sections.single(@bend(name, start, edit given))
     :matrix => sections.single(matrix(name, edit given))
-    :line | :beamline => @line(name, start, edit given)
+    :line | :beamline => @line(subject, name, start, edit given)
   }
 
   given.finish(keyword)
@@ -120,9 +122,23 @@ fn matrix(name: Str, edit given: Attributes) -> Element {
   element(name, length, :fixed(transfer))
 }
 
-fn Parser.line(edit self, name: Str, start: Size, edit given: Attributes) -> Section {
+fn Parser.line(
+  edit self,
+  subject: Subject,
+  name: Str,
+  start: Size,
+  edit given: Attributes,
+) -> Section {
   @input.expect_token("(")
   section = @group() catch sections.TooLarge(e) { fail @input.error_at(start, e.message) }
+  if subject is :beamline and not section.can_expand() {
+    fail @input.error_at(
+      start,
+      "{name} has {section.count.with_commas()} elements, "
+        + "but the limit is {sections.max_elements.with_commas()}",
+    )
+  }
+
   if given.has("length") {
     declared = given.length("length")
     if declared != section.length {

@@ -2,9 +2,12 @@
 import ./elements { Element, total_length }
 import ./units { Micrometers }
 
+// The most elements that may be expanded. A section that's only defined can have more.
+pub const max_elements = 20_000_000
+
 // A section knows its length without being expanded. Parts are shared, so a section is cheap to
 // use many times.
-pub type Section { shape: Shape, pub readonly length: Micrometers, count: Count }
+pub type Section { shape: Shape, pub readonly length: Micrometers, pub readonly count: Count }
   claim @length == total_length(beam_order(@shape))
   claim @count == beam_order(@shape).size
 
@@ -107,6 +110,12 @@ pub fn Section.reversed(self) -> Section {
 
 pub spec fn Section.is_within_limit(self) -> Bool { beam_order(@shape).size <= 20_000_000 }
 
+pub fn Section.can_expand(self) -> Bool {
+  claim result == @is_within_limit()
+
+  @count <= max_elements
+}
+
 pub fn Section.expand(self) -> List<Element> {
   proved require @is_within_limit()
 
@@ -114,7 +123,7 @@ pub fn Section.expand(self) -> List<Element> {
   claim total_length(result) == @length
 
   var elements = List<Element>()
-  elements.reserve(@count)  // A line that's far too large for memory fails at once.
+  elements.reserve(@count)
 
   // Names let sections nest deeper than calls can, so this keeps a stack of its own.
   var stack: List<Visit> = [Visit { shape: @shape, is_backward: false }]
