@@ -80,10 +80,29 @@ This is examples/transfer.beam:
 - Lengths are in `m`, `cm`, `mm` or `um`, and must be whole micrometers. Angles are in `rad`,
   `mrad`, `urad` or `deg`. Line breaks are free, and `#` starts a comment.
 
+## How large a line can be
+
+A beamline may expand to at most 20,000,000 elements. That counts each copy of each element,
+including the monitors named in a line, before the monitors with `at` are placed. Every command
+refuses a larger one at once, with its count. A larger `line` that the beamline doesn't use is fine.
+
+The most memory that was measured at the limit is 9.0 GB, for `predict` on a line that's nearly all
+copies of a monitor with a name of 16 characters. The output is held in memory, so longer names take
+more. With names of one or two characters, the peaks were:
+
+| 20,000,000 elements | `expand` | `compile` | `predict` |
+|-|-:|-:|-:|
+| Drifts, and one monitor | 1.1 GB | 0.3 GB | 0.3 GB |
+| Fixed and adjustable magnets in turn | 1.1 GB | 4.1 GB | 2.4 GB |
+| Only monitors | 0.8 GB | 3.0 GB | 8.3 GB |
+
 ## What's proved
 
-The proofs start at the parsed file and the list of settings, and stop before anything is printed.
-They cover every beamline, in the runs that finish: none says that a line will fit in memory.
+Apart from the first, the proofs start at the parsed file and the list of settings. They stop before
+anything is printed, and cover every beamline, in the runs that finish: none says that a line will
+fit in memory.
+- No beamline of more than 20,000,000 elements gets past the parser or is expanded, and the check of
+  its count passes every other. That the parser has no other limit on the count is only tested.
 - Expansion gives the elements in the order that the sections describe, through any nesting,
   repeating and reversing. A section is refused as too large just when it has 2^63 micrometers or
   more, or more than 2^48 elements.
@@ -112,13 +131,14 @@ They cover every beamline, in the runs that finish: none says that a line will f
 
 - Parsing the file and the command line, passing each stage's result to the next in src/main.stet,
   printing, and the exit codes. The tests run this page's examples, and compare all of their output.
+- That a bend is refused just when its `edge`, as it's written in any unit, is 90 degrees or more.
 - The magnets' formulas: a quad's against its equation of motion, and a bend's, in both directions,
   against a particle that's traced by geometry. A rectangular bend has to act as a drift.
 - That the reduced program agrees, up to float rounding, with a model that walks the beam through
   every element while several magnets are set. No limit on that rounding is proved.
-- That ten million elements, or sections nested a million deep, neither crash nor stall the tool.
+- That twenty million elements, or sections nested a million deep, neither crash nor stall the tool.
 
 ## What's checked at run time
 
-A declared `length`, that a monitor has no length, and that every matrix and reading printed is
-finite, are checked on every run.
+A declared `length`, that a monitor has no length, that every bend's `edge` is under 90 degrees, and
+that every matrix and reading printed is finite, are checked on every run.
