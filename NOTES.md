@@ -1,21 +1,7 @@
 # Notes
 
 ## Open questions
-- Does reversing a section also turn each element around? Here it only reverses their order. Every
-  built-in magnet is the same from both ends, so this matters only for a `matrix` element whose
-  r11 and r22 differ. If A is the matrix of `(D L)`, `-A` doesn't act as `-(D L)` does. Turning it
-  around would swap those two.
-- Is one transverse plane enough? The spec speaks of "position and angle", so a file describes one
-  plane, at the design energy.
-- Should each copy of a repeated adjustable magnet have its own setting? Here the copies share one,
-  as magnets on one power supply do. Magnets that are set apart need different names.
-- Should a reading that's lost to rounding be flagged? Here it's printed like any other. A line that
-  magnifies the beam 3 million times and then shrinks it again can be off by 0.03%, and at 500
-  million times by more than the reading. The alternative is to estimate the error, and warn.
-- Should an overflow hide the readings before it? Here it refuses the whole prediction, even for a
-  map after the last monitor. The alternative is to print the good readings, and then fail.
-- Should a repeated `--position` or `--angle` be refused, as a repeated setting is? Here the last
-  one counts.
+None.
 
 ## Rules that must always hold
 1. The expanded elements add up to my line's length, to the micrometer, before and after monitors

@@ -32,13 +32,22 @@ Build it with `stet build -o tmp/beamline`, and put that file on your PATH.
 
 A `map` multiplies (position; angle), in meters and radians, by its matrix, and then adds any fixed
 kicks, which are shown as `+ [position; angle]`. `--position` and `--angle` describe the incoming
-beam, and are 0 by default. `beamline expand FILE` lists every element, and FILE may be `-`.
+beam, and are 0 by default. If either is given more than once, the last counts.
+`beamline expand FILE` lists every element, and FILE may be `-`.
+
+If any map or reading overflows, the whole prediction is refused, even the readings before it.
+
+A reading that's lost to rounding isn't flagged. A line that magnifies the beam hugely and then
+shrinks it again loses about two of its 16 digits for each factor of ten, so about four are left at
+a million times, and none at 100 million.
 
 The exit code is 1 for a mistake in the beamline or a result that overflows, 2 for a wrong option
 or setting or a file that can't be read, and 3 if the output can't be written. It's 102 if memory
 can't be allocated, and 141 if the output's reader goes away, as after `| head`.
 
 ## Describing a line
+
+A file describes one transverse plane, so write a second file for the other.
 
 This is examples/transfer.beam:
 
@@ -73,10 +82,14 @@ This is examples/transfer.beam:
 | `beamline` | the same | The line to compile. A file has exactly one |
 
 - `adjustable` can go before `quad`, `lens` or `kicker`. The strength in the file is used unless
-  `--set` gives another, and all the copies of a magnet share it.
+  `--set` gives another. All the copies of a magnet share one setting, so magnets that are set apart
+  need different names.
 - A bend's `edge` must be less than 90 degrees either way, in any unit, even if the beamline doesn't
   use that bend. So a rectangular magnet turns by less than 180 degrees. `angle` itself has no bound.
 - An item is a name that's defined above, a group `(A B)`, a repeat `3*A` or a reversal `-A`.
+- Reversing changes only the order of the elements, and never turns a `matrix` around. To mirror one,
+  define a second `matrix` with `r11` and `r22` swapped, and if its determinant, `r11*r22 - r12*r21`,
+  isn't 1, divide all four entries by that.
 - Lengths are in `m`, `cm`, `mm` or `um`, and must be whole micrometers. Angles are in `rad`,
   `mrad`, `urad` or `deg`. Line breaks are free, and `#` starts a comment.
 

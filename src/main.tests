@@ -192,6 +192,23 @@ test "the last --position or --angle counts" with scenarios {
   })
 }
 
+test "reversing doesn't turn a matrix around, and swapping r11 and r22 does" with scenarios {
+  definitions = """
+    drift D length=1m lens F power=0.5 monitor M
+    matrix X        length=1m r11=1   r12=1 r21=-0.5 r22=0.5
+    matrix mirrored length=1m r11=0.5 r12=1 r21=-0.5 r22=1
+    """
+  (items, position) = each(("D F", "1.0"), ("-X", "1.0"), ("-(D F)", "0.5"), ("mirrored", "0.5"))
+  line = "{definitions} beamline L ({items} M)"
+  expected = """
+    monitor    at (m)  position (mm)  angle (mrad)
+    M        1.000000       {position}00000     -0.500000
+    """
+  with_tool(() => {
+    expect run_command("predict - --position 5mm --position 1mm", input: line) == prints(expected)
+  })
+}
+
 test "a line with no monitors predicts just the heading" with scenarios {
   with_tool(() => {
     expect run_command("predict -", input: "drift D length=1m beamline x (D)")
