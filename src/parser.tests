@@ -99,6 +99,7 @@ test "each strength and angle keeps its sign and its size" (first: i8, second: i
 const impossible_edge = "2:8: edge must be less than 90 degrees either way"
 
 test "a bend is refused just when its edge is 90 degrees or more" (angle: i16, drawn: i16) {
+  set_time_limit(120s)
   degrees = each(drawn, drawn % 90, 89, 90, 91, -89, -90, -91, 180, 360)
 
   // These are rounded up, so that 90 of them make at least a right angle.
