@@ -17,6 +17,10 @@ None.
 7. No answer is ever printed for a file with a bend whose edge is 90 degrees or more either way.
 8. A beamline of more than 20,000,000 elements is never expanded, and none within that limit is
    refused for its count.
+9. No kick beyond its limit is ever accepted or proposed, and `predict` accepts every setting that
+   `steer` prints.
+10. No other settings within the limits have a smaller sum than those of `steer`, up to rounding.
+11. Steering changes only the free kickers.
 
 ## Other rules
 - A monitor with `at=` goes after any elements of no length at the same distance, so it sees their
@@ -36,3 +40,10 @@ None.
 - Any section of 2^63 micrometers or more, or of more than 2^48 elements, is refused as too large,
   even if it isn't used. A beamline is checked for that first, then for its limit of elements, and
   then against its declared `length`. Only a file's first mistake is reported.
+- When a kick or a limit is rounded to 0.000001 mrad, a half goes away from zero, in any unit.
+- A positive limit that rounds to 0 is valid. Its kicker is steered to 0, and is listed as at its limit.
+- `compile` prints a limit to nine digits, as it does a kick, and not rounded to 0.000001 mrad.
+- Lines of GOALS end as a beamline file's do, and only its first mistake is reported. GOALS that
+  isn't UTF-8 is such a mistake (exit 2).
+- Holding a kicker twice is the same as holding it once.
+- `steer` checks its own options' values first, then FILE, `--set`, the free kickers and GOALS.
