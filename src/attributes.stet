@@ -53,14 +53,27 @@ pub fn Attributes.acute_angle(edit self, key: Str) -> AcuteAngle {
     else fail @start.error_at(pair.offset, "{key} must be less than 90 degrees either way")
 }
 
+pub fn Attributes.positive(edit self, key: Str, quantity: Quantity) -> F64 {
+  offset = @offset_of(key)
+  value = @float(key, quantity)
+  if value > 0.0 { value } else { fail @start.error_at(offset, "{key} must be more than 0") }
+}
+
+// Returns where a pair that hasn't been used yet begins.
+pub fn Attributes.offset_of(self, key: Str) -> Size { @find(key).offset }
+
 pub fn Attributes.finish(self, keyword: Str) {
   if @unused.entry_list().first() is some(entry) {
     fail @start.error_at(entry.value.offset, "a {keyword} has no {entry.key}")
   }
 }
 
+fn Attributes.find(self, key: Str) -> Attribute {
+  @unused.get(key) else fail @start.error("{key}= is missing")
+}
+
 fn Attributes.remove(edit self, key: Str) -> Attribute {
-  pair = @unused.get(key) else fail @start.error("{key}= is missing")
+  pair = @find(key)
   @unused.retain((other, _) => other != key)  // The rest stay in the file's order.
   pair
 }

@@ -17,8 +17,15 @@ pub fn Family.transfer(self, length: Micrometers, strength: F64) -> Transfer {
   }
 }
 
-// An adjustable magnet, and its strength when no setting is given.
-pub data Knob { family: Family, nominal: F64 }
+// An adjustable magnet, its strength when no setting is given, and a kicker's largest kick.
+pub data Knob { family: Family, nominal: F64, limit: F64? = none }
+  where if limit is some(largest) { family is :kicker and largest > 0.0 } else { true },
+    is_within(nominal, limit)
+
+pub fn is_within(strength: F64, limit: F64?) -> Bool {
+  largest = limit else return true
+  units.rounded_size(strength) <= units.rounded_size(largest)
+}
 
 pub type Kind = drift | monitor | fixed(Transfer) | adjustable(Knob)
 

@@ -59,7 +59,7 @@ fn Parser.statement(edit self) {
       return given.finish(keyword)
     }
     :monitor => sections.single(element(name, 0, :monitor))
-    :magnet(family) => sections.single(magnet(name, family, is_adjustable, edit given))
+    :magnet(family) => sections.single(@magnet(name, family, is_adjustable, edit given))
     :bend => sections.single(@bend(name, start, edit given))
     :matrix => sections.single(matrix(name, edit given))
     :line | :beamline => @line(subject, name, start, edit given)
@@ -92,14 +92,36 @@ fn subject_of(keyword: Str) -> Subject? {
   }
 }
 
-fn magnet(name: Str, family: Family, is_adjustable: Bool, edit given: Attributes) -> Element {
+fn Parser.magnet(
+  self,
+  name: Str,
+  family: Family,
+  is_adjustable: Bool,
+  edit given: Attributes,
+) -> Element {
   length: Micrometers = if family is :lens { 0 } else { given.length("length") }
   strength = given.float(family.parameter, family.quantity)
+  limit = @limit(is_adjustable and family is :kicker, strength, edit given)
   if is_adjustable {
-    return element(name, length, :adjustable(Knob { family, nominal: strength }))
+    return element(name, length, :adjustable(Knob { family, nominal: strength, limit }))
   }
 
   element(name, length, :fixed(family.transfer(length, strength)))
+}
+
+fn Parser.limit(self, may_have_one: Bool, kick: F64, edit given: Attributes) -> F64? {
+  if not given.has("limit") { return none }
+  offset = given.offset_of("limit")
+  if not may_have_one {
+    fail @input.error_at(offset, "only an adjustable kicker can have a limit")
+  }
+
+  limit = given.positive("limit", :angle)
+  if not elements.is_within(kick, limit) {
+    fail @input.error_at(offset, "kick is beyond this limit")
+  }
+
+  limit
 }
 
 fn Parser.bend(self, name: Str, start: Size, edit given: Attributes) -> Element {

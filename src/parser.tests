@@ -123,6 +123,52 @@ test "converting an edge's unit doesn't carry it across 90 degrees" {
   expect refusal("bend x edge={sign}{at_least} {rest}") == impossible_edge
 }
 
+fn accepts_kick(kick: Str, limit: Str) -> Bool {
+  kicker = "adjustable kicker x limit={limit} length=0m kick={each("", "-")}{kick}"
+  answer = refusal("{kicker} beamline main ({each("x", "a")})")
+  expect answer is "accepted" | "2:21: kick is beyond this limit"
+  answer == "accepted"
+}
+
+test "a kick is compared with its limit after rounding both, in any unit" (drawn: u32, off: i8) {
+  set_time_limit(120s)
+
+  // These are in tenths of 0.000001 mrad, so one in ten is a tie.
+  limit = Int(drawn) + 1
+  kick = (limit + Int(off) % 12).abs()
+  (kick_unit, limit_unit) =
+    each(("e-10rad", "e-7mrad"), ("e-7mrad", "e-4urad"), ("e-4urad", "e-10rad"))
+  expect accepts_kick("{kick}{kick_unit}", "{limit}{limit_unit}")
+    == ((kick + 5) / 10 <= (limit + 5) / 10)
+}
+
+test "a limit holds in degrees, and however small or large it is" {
+  (limit, within_it, beyond_it) = each(
+    ("0.05deg", "0.872665mrad", "0.872666mrad"),
+    ("1e-300rad", "0.0004urad", "0.0005urad"),
+    ("1e307rad", "1e307rad", "2e307rad"),
+  )
+  expect accepts_kick(within_it, limit) and not accepts_kick(beyond_it, limit)
+}
+
+test "a limit has to be a positive angle" {
+  kicker = "adjustable kicker x length=0m kick=0rad"
+  expect refusal("{kicker} limit={each("0mrad", "-0rad", "-1mrad")}")
+    == "2:41: limit must be more than 0"
+  expect refusal("{kicker} limit={each("", "2", "2mm")}")
+    .starts_with("2:41: limit must be an angle")
+}
+
+test "nothing but an adjustable kicker has a limit" {
+  magnet = each(
+    "kicker x length=0m kick=0rad",
+    "adjustable quad x length=1m k=0",
+    "adjustable lens x power=0",
+  )
+  expect refusal("{magnet}\nlimit=1mrad") == "3:1: only an adjustable kicker can have a limit"
+  expect refusal("drift x length=1m limit=1mrad") == "2:19: a drift has no limit"
+}
+
 test "a declared length has to be right to the micrometer" {
   expect refusal("beamline main length=2.004006m (2*(a b c))") == "accepted"
   expect refusal("{each("line", "beamline")} x length=2.004007m (2*(a b c))")

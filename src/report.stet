@@ -1,6 +1,6 @@
 // What the commands print.
 import unicode
-import ./elements { Element, Kind }
+import ./elements { Element, Kind, Knob }
 import ./optics { Beam, Transfer }
 import ./steps { Step }
 import ./tracking { Reading }
@@ -32,11 +32,16 @@ pub fn reduced(name: Str, program: [Step]) -> Text {
     step => step.length(),
     step => match step.action {
       :map(transfer) => "map     {matrix_text(transfer)}  # {summary(step.elements)}"
-      :adjust(knob) => "adjust  {step.name()}  # {knob.family.name}, "
-        + "nominal {knob.family.parameter}={knob.family.quantity.show(knob.nominal)}"
+      :adjust(knob) => "adjust  {step.name()}  # {knob_text(knob)}"
       :read => "read    {labels.next(step.name())}"
     },
   )
+}
+
+fn knob_text(knob: Knob) -> Text {
+  Knob { family, nominal, limit } = knob
+  text = "{family.name}, nominal {family.parameter}={family.quantity.show(nominal)}"
+  if limit is some(largest) { "{text}, limit={Quantity.angle.show(largest)}" } else { text }
 }
 
 fn matrix_text(transfer: Transfer) -> Text {

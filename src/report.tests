@@ -19,6 +19,11 @@ test "a nominal strength is printed just as a file or a setting would give it" {
     == ["adjust  A  # {family}, nominal {strength}"]
 }
 
+test "a kicker's limit follows its nominal kick" {
+  expect steps_of("adjustable kicker H1 length=0m kick=-0.9mrad limit=900urad beamline x (H1)")
+    == ["adjust  H1  # kicker, nominal kick=-0.0009rad, limit=0.0009rad"]
+}
+
 test "fixed kicks are shown even if they change only the position, or only the angle" {
   parts = "kicker K length=0m kick=1mrad kicker C length=0m kick=-1mrad drift D length=2m"
   expect steps_of("{parts} beamline x (C)") == ["map     [1 0; 0 1] + [0; -0.001]  # C"]

@@ -79,6 +79,16 @@ pub fn read_acute_angle(text: Str) -> AcuteAngle? {
   AcuteAngle.of(try Quantity.angle.read(text))
 }
 
+// Returns an angle's size in radians, rounded to 0.000001 mrad.
+pub fn rounded_size(angle: F64) -> F64 {
+  nanoradians = angle.abs() * 1e9
+  if nanoradians >= 1e16 { return angle.abs() }  // Floats are already coarser than that here.
+
+  // Converting a unit can leave a half just short, and it still has to round up.
+  shortfall = min(nanoradians * 1e-15, 0.01)
+  (nanoradians + shortfall).round() / 1e9
+}
+
 // Prints a value in meters or radians to nine digits, in a form that `read` accepts.
 pub fn Quantity.show(self, value: F64) -> Text {
   match self {
