@@ -13,11 +13,16 @@ spec fn knob_named(program: [Step], name: Str) -> Knob? {
   knob_named(program[..program.size - 1], name)
 }
 
-// What a setting means: a kicker's is an angle, and a quad's or a lens's is a plain number.
+// What a setting means: a kicker's is an angle within its limit, and a quad's or a lens's is a
+// plain number.
 spec fn strength_of(program: [Step], setting: (Text, Text)) -> F64? {
   (name, value) = setting
-  match (try knob_named(program, name)).family {
-    :kicker => Quantity.angle.read(value)
+  knob = try knob_named(program, name)
+  match knob.family {
+    :kicker => {
+      kick = try Quantity.angle.read(value)
+      if elements.is_within(kick, knob.limit) { kick } else { none }
+    }
     :quad | :lens => Quantity.number.read(value)
   }
 }
@@ -71,8 +76,13 @@ pub fn read_settings(program: [Step], given: [(Text, Text)]) -> Settings {
     if settings.has(name) { fail BadSetting { message: "{name} is set twice" } }
 
     quantity = knob.family.quantity
-    settings[name] = quantity.read(value)
+    strength = quantity.read(value)
       else fail BadSetting { message: "{name} must be set to {quantity.description}" }
+    if knob.limit is some(limit) and not elements.is_within(strength, limit) {
+      fail BadSetting { message: "{name} is set beyond its limit of {quantity.show(limit)}" }
+    }
+
+    settings[name] = strength
   }
 
   settings

@@ -280,6 +280,23 @@ test "a setting that can't be used is refused, and never ignored" with scenarios
   })
 }
 
+const two_kickers = """
+  drift D length=1m
+  adjustable kicker H1 length=0m kick=0mrad limit=1mrad
+  adjustable kicker H2 length=0m kick=0mrad
+  monitor M
+  beamline L (H1 2*D M H2 2*D M)
+  """
+
+test "a setting may reach its kicker's limit, but not pass it" with scenarios {
+  command = "predict - --set H2=5mrad --set H1={each("", "-")}"
+  with_tool(() => {
+    expect run_command("{command}1.0000004mrad", input: two_kickers).exit_code == 0
+    expect run_command("{command}1.000001mrad", input: two_kickers)
+      == refuses(2, "H1 is set beyond its limit of 0.001rad")
+  })
+}
+
 const readme: Str = embed "../README.md"
 const transfer_beam: Str = embed "../examples/transfer.beam"
 
