@@ -1,0 +1,25 @@
+import arrays
+
+fn whole(number: Wide) -> Int? { (try number.high.to_int()) + (try number.low.to_int()) }
+
+test "sums and products of integers are exact, where a float's would round" (drawn: [i32; 3]) {
+  [a, b, c] = arrays.map(drawn, number => Int(number) / 2 + 1_000_000_007)
+  (first, second) = (Wide(F64(a)).times(Wide(F64(b))), Wide(F64(b)).times(Wide(F64(c))))
+  expect whole(first) == a * b
+  expect whole(first.plus(second)) == a * b + b * c
+  expect whole(first.minus(second)) == a * b - b * c
+}
+
+fn agree(a: Wide, b: Wide) -> Bool { a.minus(b).float().abs() <= 1e-30 * b.float().abs() }
+
+test "multiplying undoes a division or a square root, to 30 digits" (a: u32, b: u32) {
+  (top, bottom) = (Wide(F64(a) + 1.0).sqrt(), Wide(F64(b) + 2.0).sqrt())
+  expect agree(top.times(top), Wide(F64(a) + 1.0))
+  expect agree(top.over(bottom).times(bottom), top)
+}
+
+test "an overflow isn't lost by dividing by it" {
+  large = Wide(1e308)
+  overflowed = each(large.plus(large), large.times(large), large.over(Wide(0.1)))
+  expect Wide(1.0).over(overflowed).float().is_nan()
+}
