@@ -26,9 +26,13 @@ type Parser {
 }
   claim if @beamline is some((_, section)) { section.is_within_limit() }
 
+// The scanner ends its comments and counts its lines at LF only. This drops a byte-order mark too.
+pub fn with_plain_line_ends(text: Str) -> Text {
+  text.trim_prefix("\u{feff}").replace("\r\n", "\n").replace("\r", "\n")
+}
+
 pub fn parse(text: Str) -> Beamline {
-  // The scanner ends its comments and counts its lines at LF only.
-  source = text.trim_prefix("\u{feff}").replace("\r\n", "\n").replace("\r", "\n")
+  source = with_plain_line_ends(text)
   var parser = Parser { input: scan.new(source, scan.Comments { line: "#" }) }
   while parser.input.skip_to_token() is not none { parser.statement() }
 

@@ -1,0 +1,90 @@
+// Reads a file of goals, which has one monitor on each line.
+//
+//     goal = LABEL {("seen" | "want" | "weight") "=" VALUE}
+import scan { ParseError, Scanner }
+import ./attributes
+import ./parser
+import ./steps { Step }
+
+const max_goals = 1000
+const label_ends = ascii_set_where(c => c.is_space() or c == '#')
+
+// `reading` is the monitor's place among a prediction's readings. Positions are in meters.
+pub data Goal { label: Text, reading: Size, seen: F64? = none, want: F64 = 0.0, weight: F64 = 1.0 }
+
+// Returns the goals in beam order.
+pub fn parse(text: Str, program: [Step]) -> List<Goal> {
+  monitors = Monitors(program)
+  source = parser.with_plain_line_ends(text)
+  var found = List<Goal>()
+  for index, line in source.lines() {
+    var input = scan.new(line, scan.Comments { line: "#" })
+    if input.skip_to_token() is none { continue }
+    goal = next_goal(edit input, monitors, found) catch e { fail Mistake(e, index + 1) }
+    found.push(goal)
+  }
+
+  if found.is_empty() {
+    fail Mistake { line: 1, column: 1, message: "the file has no goals" }
+  }
+
+  found.sorted_by(goal => goal.reading)
+}
+
+pub data Mistake { line: Int, column: Int, message: Text }
+
+fn Mistake.new(error: ParseError, line: Int) -> Mistake {
+  Mistake { line, column: error.column, message: error.message }
+}
+
+fn next_goal(edit input: Scanner, monitors: Monitors, earlier: [Goal]) -> Goal {
+  if earlier.size >= max_goals {
+    fail input.error("there are more than {max_goals.with_commas()} goals")
+  }
+
+  start = input.offset()
+  label = input.eat_until_one_of(label_ends)
+  reading = monitors.find(label)
+    else fail input.error_at(start, "{label} isn't a monitor's name as predict prints it")
+  if earlier.any(goal => goal.reading == reading) {
+    fail input.error_at(start, "{label} already has a goal")
+  }
+
+  var given = attributes.read(edit input), goal = Goal { label, reading }
+  if given.has("seen") { goal.seen = given.float("seen", :offset) }
+  if given.has("want") { goal.want = given.float("want", :offset) }
+  if given.has("weight") { goal.weight = given.positive("weight", :number) }
+  given.finish("goal")
+  if input.skip_to_token() is not none {
+    fail input.error("expected seen=, want=, weight= or the end of the line")
+  }
+
+  goal
+}
+
+// The places of each monitor's copies among a prediction's readings.
+type Monitors { copies: Map<Text, List<Size>> }
+
+fn Monitors.new(program: [Step]) -> Monitors {
+  var copies = Map<Text, List<Size>>(), reading: Size = 0
+  for step in program {
+    if step.action is :read {
+      copies.get_or_insert(step.name(), []).push(reading)
+      reading += 1
+    }
+  }
+
+  Monitors { copies }
+}
+
+// A label is M if the monitor has one copy, and otherwise M[1], M[2] and so on.
+fn Monitors.find(self, label: Str) -> Size? {
+  (name, rest) = label.cut('[')
+  copies = try @copies.get(name)
+  if copies.size == 1 {
+    return if rest is none { copies[0] } else { none }
+  }
+
+  number = try (try rest).trim_suffix("]").to_int()
+  if number >= 1 and label == "{name}[{number}]" { copies.get(number - 1) } else { none }
+}
