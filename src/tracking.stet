@@ -64,13 +64,18 @@ pub fn predict(program: [Step], settings: Settings, incoming: Beam) -> List<Read
 }
 
 fn advance(beam: Beam, step: Step, settings: Settings) -> Beam {
+  if transfer_of(step, settings) is some(transfer) { transfer.apply(beam) } else { beam }
+}
+
+// Returns none for a monitor, which does nothing to the beam.
+pub fn transfer_of(step: Step, settings: Settings) -> Transfer? {
   match step.action {
-    :map(transfer) => transfer.apply(beam)
+    :map(transfer) => transfer
     :adjust(knob) => {
       strength = settings.get(step.name()) else knob.nominal
-      knob.family.transfer(step.length(), strength).apply(beam)
+      knob.family.transfer(step.length(), strength)
     }
-    :read => beam
+    :read => none
   }
 }
 
