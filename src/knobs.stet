@@ -13,6 +13,22 @@ spec fn knob_named(program: [Step], name: Str) -> Knob? {
   knob_named(program[..program.size - 1], name)
 }
 
+// Returns the adjustable magnets, in the order that the beam first meets them.
+pub fn by_name(program: [Step]) -> Map<Text, Knob> {
+  claim every name: Text { identical(result.get(name), knob_named(program, name)) }
+
+  var knobs = Map<Text, Knob>()
+  for index, step in program {
+    invariant every name: Text {
+      identical(knobs.get(name), knob_named(program[..index], name))
+    }
+
+    if step.action is :adjust(knob) { knobs[step.name()] = knob }
+  }
+
+  knobs
+}
+
 // What a setting means: a kicker's is an angle within its limit, and a quad's or a lens's is a
 // plain number.
 spec fn strength_of(program: [Step], setting: (Text, Text)) -> F64? {
@@ -51,15 +67,7 @@ pub fn read_settings(program: [Step], given: [(Text, Text)]) -> Settings {
     }
   }
 
-  var knobs = Map<Text, Knob>()
-  for index, step in program {
-    invariant every name: Text {
-      identical(knobs.get(name), knob_named(program[..index], name))
-    }
-
-    if step.action is :adjust(knob) { knobs[step.name()] = knob }
-  }
-
+  knobs = by_name(program)
   var settings: Settings = Map()
   for index, (name, value) in given {
     invariant are_usable(program, given[..index])

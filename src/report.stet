@@ -4,7 +4,7 @@ import ./elements { Element, Kind, Knob }
 import ./optics { Beam, Transfer }
 import ./steps { Step }
 import ./tracking { Reading }
-import ./units { Micrometers, Quantity, meters_text }
+import ./units { Micrometers, Quantity, meters_text, six_places }
 
 // Lists every element, in the order that the beam meets them.
 pub fn expanded(name: Str, line: [Element]) -> Text {
@@ -72,11 +72,6 @@ pub fn predicted(program: [Step], readings: [Reading]) -> Text {
   }
 
   unicode.format_table(rows, [:left, :right, :right, :right])
-}
-
-fn six_places(value: F64) -> Text {
-  text = value.to_fixed(6)
-  if text == "-0.000000" { "0.000000" } else { text }
 }
 
 // Tells the copies of a repeated monitor apart, as M[1], M[2] and so on, in beam order.

@@ -101,3 +101,8 @@ pub fn Quantity.show(self, value: F64) -> Text {
 fn nine_digits(value: F64) -> Text {
   if value == 0.0 { "0" } else { printf.format_double(value, 'g', 9) }  // Never print "-0".
 }
+
+pub fn six_places(value: F64) -> Text {
+  text = value.to_fixed(6)
+  if text == "-0.000000" { "0.000000" } else { text }
+}
