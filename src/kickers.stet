@@ -10,6 +10,8 @@ const max_free = 300
 // `now` is its setting. Both angles are in radians.
 pub data Kicker { name: Text, now: F64, limit: F64? }
 
+pub fn Kicker.milliradians(self) -> F64 { @now * 1000.0 }
+
 // Returns the adjustable kickers that aren't held, in the order that the beam first meets them.
 pub fn free(program: [Step], settings: Settings, held: [Text]) -> List<Kicker> {
   adjustable = knobs.by_name(program)

@@ -1,0 +1,114 @@
+// Finds the settings that bring the beam closest to its goals. It works in mm and mrad.
+import math
+import ./goals { Goal }
+import ./kickers { Kicker, Proposal }
+import ./least_squares { Bounds, Equation }
+import ./optics { Beam }
+import ./responses
+import ./steps { Step }
+import ./tracking { Settings }
+import ./wide { Wide }
+
+// How many mm of miss are as bad as changing a setting by 1 mrad.
+pub type Penalty = F64 where it >= 0.001
+
+// A goal's positions.
+pub data Outcome { label: Text, now: F64, want: F64, after: F64 }
+
+pub data Plan { proposals: List<Proposal>, outcomes: List<Outcome>, rms_now: F64, rms_after: F64 }
+
+pub data Overflow {}
+
+pub fn Overflow.message(self) -> Text { "the steering is too large to compute" }
+
+pub fn steer(
+  program: [Step],
+  settings: Settings,
+  incoming: Beam,
+  free: [Kicker],
+  wanted: [Goal],
+  penalty: Penalty,
+) -> Plan {
+  before = positions(program, settings, incoming, wanted)
+  response = responses.of_kickers(
+    program,
+    settings,
+    free.map(kicker => kicker.name),
+    wanted.map(goal => goal.reading),
+  )
+  equations = List.filled_by(wanted.size, i => reaching(wanted[i], before[i], response[i]))
+    + List.filled_by(free.size, i => staying(i, free.size, penalty))
+  proposals = best_settings(free, equations)
+
+  after = positions(program, applied(settings, proposals), incoming, wanted)
+  outcomes = List.filled_by(wanted.size, i => outcome(wanted[i], before[i], after[i]))
+  Plan {
+    proposals,
+    rms_now: root_mean_square(outcomes.map(row => row.now - row.want)),
+    rms_after: root_mean_square(outcomes.map(row => row.after - row.want)),
+    outcomes,
+  }
+}
+
+// Returns the predicted position at each goal.
+fn positions(program: [Step], settings: Settings, incoming: Beam, wanted: [Goal]) -> List<F64> {
+  readings = tracking.predict(program, settings, incoming)
+  wanted.map(goal => readings[goal.reading].millimeters())
+}
+
+// The equation that a goal's miss after steering is 0. Its unknowns are the changes of setting.
+fn reaching(goal: Goal, predicted: F64, response: [Wide]) -> Equation {
+  unsteered = outcome(goal, predicted, predicted)
+  weight = Wide(goal.weight)
+  Equation {
+    coefficients: response.map(effect => effect.times(weight)),
+    target: Wide(unsteered.want - unsteered.now).times(weight),
+  }
+}
+
+// The equation that one of `count` kickers doesn't change.
+fn staying(kicker: Int, count: Size, penalty: Penalty) -> Equation {
+  Equation {
+    coefficients: List.filled_by(count, i => Wide(if i == kicker { penalty } else { 0.0 })),
+    target: Wide(0.0),
+  }
+}
+
+fn best_settings(free: [Kicker], equations: [Equation]) -> List<Proposal> {
+  changes = least_squares.solve(equations, free.map(kicker => room(kicker))) catch _ {
+    fail Overflow {}
+  }
+
+  var proposals = List<Proposal>()
+  for i, kicker in free {
+    proposals.push(kicker.propose(kicker.milliradians() + changes[i]) else fail Overflow {})
+  }
+
+  proposals
+}
+
+// Returns how far a kicker's setting may change.
+fn room(kicker: Kicker) -> Bounds {
+  now = kicker.milliradians()
+  if not now.is_finite() { fail Overflow {} }
+  Bounds { low: -kicker.reach() - now, high: kicker.reach() - now }
+}
+
+fn applied(settings: Settings, proposals: [Proposal]) -> Settings {
+  var changed = copy settings
+  for proposal in proposals { changed[proposal.kicker.name] = proposal.kick }
+  changed
+}
+
+// `before` and `after` are the goal's predicted positions.
+fn outcome(goal: Goal, before: F64, after: F64) -> Outcome {
+  predicted = Outcome { label: goal.label, now: before, want: goal.want * 1000.0, after }
+  seen = (goal.seen else return predicted) * 1000.0
+  Outcome { ..predicted, now: seen, after: seen + (after - before) }
+}
+
+// This is finite only if every miss is, and so every position.
+fn root_mean_square(misses: [F64]) -> F64 {
+  mean = math.dot(misses, misses) / F64(misses.size)
+  if mean.is_finite() { mean.sqrt() } else { fail Overflow {} }
+}
