@@ -4,11 +4,15 @@ import io
 import scan
 import system
 import ./compiler
+import ./goals { Goal }
+import ./kickers
 import ./knobs { BadSetting }
 import ./monitors
 import ./optics { Beam }
 import ./parser
 import ./report
+import ./steering { Penalty }
+import ./steps { Step }
 import ./tracking
 import ./units { Quantity }
 
@@ -17,6 +21,8 @@ type Command =
   | expand(file: cli.FileOrDash)  // list the elements in the order that the beam meets them
   | compile(file: cli.FileOrDash)  // print the reduced program
   | predict(file: cli.FileOrDash, Conditions)  // print what each monitor will read
+  // find kicker settings
+  | steer(file: cli.FileOrDash, goals: cli.FileOrDash, Conditions, Steering)
 
 data Conditions {
   set: List<(Text, Text)>,  // set an adjustable magnet, as in QF=0.8 or H1=0.5mrad
@@ -24,8 +30,14 @@ data Conditions {
   angle: Text = "0mrad",    // the incoming beam's angle
 }
 
+data Steering {
+  hold: List<Text>,         // leave a kicker as it is now
+  penalty: Text = "0.001",  // the mm of miss that are as bad as 1 mrad of change
+}
+
 Command is cli.Cli
 Conditions is cli.Cli { set as "-s --set NAME=VALUE" }
+Steering is cli.Cli { hold as "--hold NAME" }
 
 fn run(command: Command) -> Text {
   match command {
@@ -43,6 +55,19 @@ fn run(command: Command) -> Text {
       settings = knobs.read_settings(program, conditions.set)
       report.predicted(program, tracking.predict(program, settings, incoming))
     }
+    :steer(file, goals_file, conditions, options) => {
+      if file.path() is none and goals_file.path() is none {
+        fail BadSetting { message: "FILE and GOALS can't both be -" }
+      }
+
+      incoming = conditions.incoming_beam()
+      penalty = read_penalty(options.penalty)
+      program = compiler.compile(read_beamline(file))
+      settings = knobs.read_settings(program, conditions.set)
+      free = kickers.free(program, settings, options.hold)
+      wanted = read_goals(goals_file, program)
+      report.steered(steering.steer(program, settings, incoming, free, wanted, penalty))
+    }
   }
 }
 
@@ -57,11 +82,23 @@ fn read_option(name: Str, quantity: Quantity, text: Str) -> F64 {
   quantity.read(text) else fail BadSetting { message: "{name} must be {quantity.description}" }
 }
 
+fn read_penalty(text: Str) -> Penalty {
+  if Quantity.number.read(text) is some(number) and Penalty.of(number) is some(penalty) {
+    return penalty
+  }
+
+  fail BadSetting { message: "--penalty must be a plain number of at least 0.001" }
+}
+
+fn name_of(file: cli.FileOrDash) -> Text {
+  if file.path() is none { "<stdin>" } else { file.text() }
+}
+
 // Something is wrong with what the file says.
 data InvalidFile { message: Text }
 
 fn read_beamline(file: cli.FileOrDash) -> parser.Beamline {
-  name = if file.path() is none { "<stdin>" } else { file.text() }
+  name = name_of(file)
   text = io.reader_or_stdin(file.path()).read_all().into_text()
     else fail InvalidFile { message: "{name}: the file isn't UTF-8" }
   parser.parse(text) catch failure {
@@ -71,6 +108,17 @@ fn read_beamline(file: cli.FileOrDash) -> parser.Beamline {
     }
 
     fail InvalidFile { message }
+  }
+}
+
+data InvalidGoals { message: Text }
+
+fn read_goals(file: cli.FileOrDash, program: [Step]) -> List<Goal> {
+  name = name_of(file)
+  text = io.reader_or_stdin(file.path()).read_all().into_text()
+    else fail InvalidGoals { message: "{name}: the file isn't UTF-8" }
+  goals.parse(text, program) catch e {
+    fail InvalidGoals { message: "{name}:{e.line}:{e.column}: {e.message}" }
   }
 }
 
@@ -86,6 +134,8 @@ fn main() -> u8 {
       monitors.Misplaced(e) => report_error(1, e.message())
       compiler.Overflow(e) => report_error(1, e.message())
       tracking.Overflow(e) => report_error(1, e.message())
+      steering.Overflow(e) => report_error(1, e.message())
+      InvalidGoals(e) => report_error(2, e.message)
       BadSetting(e) => report_error(2, e.message)
       io.Error(e) => report_error(2, "{e}")
     }

@@ -297,6 +297,156 @@ test "a setting may reach its kicker's limit, but not pass it" with scenarios {
   })
 }
 
+fn steer(line: Str, wanted: Str, options: Str = "") -> CommandResult {
+  write_file("line.beam", line)
+  write_file("goals.txt", wanted)
+  run_command("steer line.beam goals.txt {options}".trim())
+}
+
+test "when one kicker runs out, another makes up what it can" with scenarios {
+  expected = """
+    kicker  now (mrad)  new (mrad)
+    H1        0.000000   -1.000000
+    H2        0.000000   -0.500000
+
+    monitor  now (mm)  want (mm)  after (mm)
+    M[1]     5.000000   0.000000    3.000000
+    M[2]     5.000000   0.000000    0.000000
+
+    rms miss: 5.000000 mm now, 2.121320 mm after
+    at limit: H1
+    """
+  wanted = "M[1]\nM[2]\n"
+  with_tool(() => {
+    expect steer(two_kickers, wanted, "--position 5mm") == prints(expected)
+    expect run_command("steer line.beam - --position 5mm", input: wanted) == prints(expected)
+    expect run_command("steer - goals.txt --position 5mm", input: two_kickers) == prints(expected)
+    expect run_command("steer - -") == refuses(2, "FILE and GOALS can't both be -")
+  })
+}
+
+test "a held kicker stays, and copies of a kicker pay the penalty once" with scenarios {
+  line = """
+    drift D length=1m
+    lens F power=0.25
+    kicker X length=0m kick=0.1mrad
+    adjustable kicker KZ length=0m kick=0.3mrad
+    adjustable kicker KA length=200mm kick=0mrad
+    adjustable kicker KB length=0m kick=-0.2mrad
+    adjustable kicker KH length=0m kick=0mrad
+    adjustable kicker KU length=0m kick=0mrad
+    monitor M
+    line half (KA D KB D)
+    beamline L (X KH -half F half M KZ D)
+    """
+  expected = """
+    kicker  now (mrad)  new (mrad)
+    KB       -0.200000   -0.590266
+    KA        0.000000   -0.453397
+    KZ        0.300000    0.300000
+
+    monitor  now (mm)  want (mm)  after (mm)
+    M        0.847000  -3.000000   -2.582605
+
+    rms miss: 3.847000 mm now, 0.417395 mm after
+    """
+  with_tool(() => {
+    expect steer(line, "M want=-3mm\n", "--hold KH --set KH=0.4mrad --penalty 2")
+      == prints(expected)
+  })
+}
+
+test "a goal that's out of reach leaves the kickers at their rounded limits" with scenarios {
+  line = """
+    drift D length=1m
+    adjustable kicker H1 length=0m kick=0.5mrad limit=0.05deg
+    adjustable kicker H2 length=0m kick=0mrad limit=700urad
+    monitor M
+    beamline L (H1 D H2 D M)
+    """
+  expected = """
+    kicker  now (mrad)  new (mrad)
+    H1        0.872665   -0.872665
+    H2        0.000000   -0.700000
+
+    monitor   now (mm)  want (mm)  after (mm)
+    M        20.000000   0.000000   15.809340
+
+    rms miss: 20.000000 mm now, 15.809340 mm after
+    at limit: H1 H2
+    """
+  with_tool(() => {
+    expect steer(line, "M seen=20mm\n", "--set H1=0.872665mrad") == prints(expected)
+  })
+}
+
+test "a kicker that would pass its limit needn't end up at it" with scenarios {
+  line = """
+    drift D length=1m
+    adjustable kicker H1 length=0m kick=0mrad limit=1mrad
+    adjustable kicker H2 length=0m kick=0mrad limit=1mrad
+    monitor M
+    beamline L (H1 D H2 D M 2*D M)
+    """
+  expected = """
+    kicker  now (mrad)  new (mrad)
+    H1        0.000000    0.900000
+    H2        0.000000   -1.000000
+
+    monitor  now (mm)  want (mm)  after (mm)
+    M[1]     0.000000   2.000000    0.800000
+    M[2]     0.000000   0.000000    0.600000
+
+    rms miss: 1.414214 mm now, 0.948683 mm after
+    at limit: H2
+    """
+  with_tool(() => {
+    expect steer(line, "M[1] want=2mm\nM[2]\n") == prints(expected)
+  })
+}
+
+test "the last --penalty counts, and it's at least 0.001" with scenarios {
+  with_tool(() => {
+    expect steer(two_kickers, "M[2] seen=9mm", "--penalty 5 --penalty 0.001")
+      == steer(two_kickers, "M[2] seen=9mm")
+    expect steer(two_kickers, "M[2]", "--penalty {each("0.00099", "0", "-1", "1mm", "inf", "nan")}")
+      == refuses(2, "--penalty must be a plain number of at least 0.001")
+  })
+}
+
+test "steer exits with 2 for a mistake in its goals or its settings" with scenarios {
+  with_tool(() => {
+    expect steer(two_kickers, "M[1] seen=1mm\nM seen=2mm\n")
+      == refuses(2, "goals.txt:2:1: M isn't a monitor's name as predict prints it")
+    expect run_command("steer line.beam -") == refuses(2, "<stdin>:1:1: the file has no goals")
+    write_file("binary", [u8(0xff)])
+    expect run_command("steer line.beam binary") == refuses(2, "binary: the file isn't UTF-8")
+    expect steer(two_kickers, "M[1]", "--set H1=2mrad")
+      == refuses(2, "H1 is set beyond its limit of 0.001rad")
+    expect steer(two_kickers, "M[1]", "--hold H1 --hold H2")
+      == refuses(2, "there are no free kickers to steer with")
+  })
+}
+
+test "an overflow refuses the whole of steer's answer" with scenarios {
+  goal = each("seen=1e306m", "want=1e306m", "seen=1e200m", "seen=1mm weight=1e308")
+  with_tool(() => {
+    expect steer(two_kickers, "M[1] {goal}") == refuses(1, "the steering is too large to compute")
+  })
+}
+
+test "steer proposes nothing that predict would refuse, even past the last goal" with scenarios {
+  line = """
+    adjustable kicker K length=2m kick=0mrad monitor M
+    matrix X length=0m r11=1e308 r12=0 r21=0 r22=1
+    beamline L (K M X M)
+    """
+  with_tool(() => {
+    expect steer(line, "M[1] want=5mm")
+      == refuses(1, "the reading of M at 2.000000 m is too large to compute")
+  })
+}
+
 const readme: Str = embed "../README.md"
 const transfer_beam: Str = embed "../examples/transfer.beam"
 

@@ -2,6 +2,7 @@
 import unicode
 import ./elements { Element, Kind, Knob }
 import ./optics { Beam, Transfer }
+import ./steering { Plan }
 import ./steps { Step }
 import ./tracking { Reading }
 import ./units { Micrometers, Quantity, meters_text, six_places }
@@ -72,6 +73,34 @@ pub fn predicted(program: [Step], readings: [Reading]) -> Text {
   }
 
   unicode.format_table(rows, [:left, :right, :right, :right])
+}
+
+pub fn steered(plan: Plan) -> Text {
+  var settings: List<List<Text>> = [["kicker", "now (mrad)", "new (mrad)"]]
+  for proposal in plan.proposals {
+    kicker = proposal.kicker
+    settings.push([kicker.name, six_places(kicker.milliradians()), proposal.printed])
+  }
+
+  var positions: List<List<Text>> = [["monitor", "now (mm)", "want (mm)", "after (mm)"]]
+  for goal in plan.outcomes {
+    positions.push([
+      goal.label,
+      six_places(goal.now),
+      six_places(goal.want),
+      six_places(goal.after),
+    ])
+  }
+
+  var text = "{unicode.format_table(settings, [:left, :right, :right])}\n"
+  text.add("{unicode.format_table(positions, [:left, :right, :right, :right])}\n")
+  text.add("rms miss: {six_places(plan.rms_now)} mm now, {six_places(plan.rms_after)} mm after\n")
+  at_limit = plan.proposals.filter(proposal => proposal.is_at_limit())
+  if not at_limit.is_empty() {
+    text.add("at limit: {at_limit.map(proposal => proposal.kicker.name).join(" ")}\n")
+  }
+
+  text
 }
 
 // Tells the copies of a repeated monitor apart, as M[1], M[2] and so on, in beam order.
