@@ -27,6 +27,26 @@ pub fn is_within(strength: F64, limit: F64?) -> Bool {
   units.rounded_size(strength) <= units.rounded_size(largest)
 }
 
+// Rounding never lets a kick pass its limit by much more than 0.000001 mrad, or refuses one that's
+// within it.
+pub proof fn rounding_is_slight(kick: F64, limit: F64) {
+  require kick.abs() <= 1000.0, 0.0 < limit <= 1000.0
+
+  claim if is_within(kick, limit) { kick.abs() <= limit + 1.1e-9 }
+  claim if kick.abs() <= limit { is_within(kick, limit) }
+
+  if kick.abs() <= limit {
+    (a, b) = (kick.abs() * 1e9, limit.abs() * 1e9)
+    prove a <= b
+    prove a * 1e-15 <= b * 1e-15
+    (c, d) = (min(a * 1e-15, 0.01), min(b * 1e-15, 0.01))
+    prove c <= d
+    prove a + c <= b + d
+    prove (a + c).round() <= (b + d).round()
+    prove (a + c).round() / 1e9 <= (b + d).round() / 1e9
+  }
+}
+
 pub type Kind = drift | monitor | fixed(Transfer) | adjustable(Knob)
 
 pub data Definition { name: Text, length: Micrometers, kind: Kind }

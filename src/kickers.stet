@@ -14,6 +14,35 @@ pub fn Kicker.milliradians(self) -> F64 { @now * 1000.0 }
 
 // Returns the adjustable kickers that aren't held, in the order that the beam first meets them.
 pub fn free(program: [Step], settings: Settings, held: [Text]) -> List<Kicker> {
+  claim if succeeds {
+    every kicker in result {
+      knobs.knob_named(program, kicker.name) is some(knob)
+        and knob.family is :kicker
+        and not held.has(kicker.name)
+        and identical(kicker.limit, knob.limit)
+        and identical(
+          kicker.now,
+          if settings.has(kicker.name) { settings[kicker.name] } else { knob.nominal },
+        )
+    }
+  }
+
+  claim if succeeds {
+    every name: Text {
+      if knobs.knob_named(program, name) is some(knob)
+          and knob.family is :kicker
+          and not held.has(name) {
+        any kicker in result { kicker.name == name }
+      }
+    }
+  }
+
+  claim if succeeds {
+    every i in 0..result.size {
+      every j in 0..i { result[j].name != result[i].name }
+    }
+  }
+
   adjustable = knobs.by_name(program)
   for name in held {
     if adjustable.get(name) is not some(Knob { family: :kicker, .. }) {
@@ -24,6 +53,11 @@ pub fn free(program: [Step], settings: Settings, held: [Text]) -> List<Kicker> {
   held_names = Set.of(held)
   var found = List<Kicker>()
   for name, knob in adjustable {
+    invariant every kicker in found { not _rest.has(kicker.name) }
+    invariant every i in 0..found.size {
+      every j in 0..i { found[j].name != found[i].name }
+    }
+
     if knob.family is :kicker and not held_names.has(name) {
       found.push(Kicker { name, now: settings.get(name) else knob.nominal, limit: knob.limit })
     }
@@ -58,6 +92,8 @@ fn read_milliradians(number: Str) -> F64? { Quantity.angle.read("{number}mrad") 
 
 // Returns the nearest setting within the limit that has six places, or none for an overflow.
 pub fn Kicker.propose(self, milliradians: F64) -> Proposal? {
+  claim if result is some(proposal) { identical(proposal.kicker, self) }
+
   var setting = milliradians.clamp(-@reach(), @reach())
   loop {
     printed = six_places(setting)

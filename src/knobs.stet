@@ -7,7 +7,7 @@ import ./units { Quantity }
 pub data BadSetting { message: Text }
 
 // The program's adjustable magnet of this name. Its copies are all alike, so the last will do.
-spec fn knob_named(program: [Step], name: Str) -> Knob? {
+pub spec fn knob_named(program: [Step], name: Str) -> Knob? {
   last = try program.last()
   if last.action is :adjust(knob) and last.elements[0].name == name { return knob }
   knob_named(program[..program.size - 1], name)
@@ -64,6 +64,13 @@ pub fn read_settings(program: [Step], given: [(Text, Text)]) -> Settings {
   claim if succeeds {
     every name, _ in result {
       any setting in given { setting.0 == name }
+    }
+  }
+
+  // No magnet is asked for more than it can give.
+  claim if succeeds {
+    every name, strength in result {
+      knob_named(program, name) is some(knob) and elements.is_within(strength, knob.limit)
     }
   }
 

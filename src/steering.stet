@@ -21,6 +21,12 @@ pub data Overflow {}
 
 pub fn Overflow.message(self) -> Text { "the steering is too large to compute" }
 
+// There's a proposal for each of these kickers, and for nothing else.
+spec fn is_for(proposals: [Proposal], free: [Kicker]) -> Bool {
+  proposals.size == free.size
+    and every i in 0..free.size { identical(proposals[i].kicker, free[i]) }
+}
+
 pub fn steer(
   program: [Step],
   settings: Settings,
@@ -29,6 +35,15 @@ pub fn steer(
   wanted: [Goal],
   penalty: Penalty,
 ) -> Plan {
+  claim if succeeds { is_for(result.proposals, free) }
+
+  // Every other magnet stays as it is, in the predictions too.
+  claim before tracking.predict(_, used, _) {
+    every name: Text {
+      identical(used.get(name), settings.get(name)) or any kicker in free { kicker.name == name }
+    }
+  }
+
   before = positions(program, settings, incoming, wanted)
   response = responses.of_kickers(
     program,
@@ -75,6 +90,8 @@ fn staying(kicker: Int, count: Size, penalty: Penalty) -> Equation {
 }
 
 fn best_settings(free: [Kicker], equations: [Equation]) -> List<Proposal> {
+  claim if succeeds { is_for(result, free) }
+
   changes = least_squares.solve(equations, free.map(kicker => room(kicker))) catch _ {
     fail Overflow {}
   }
@@ -95,6 +112,11 @@ fn room(kicker: Kicker) -> Bounds {
 }
 
 fn applied(settings: Settings, proposals: [Proposal]) -> Settings {
+  claim every name: Text {
+    identical(result.get(name), settings.get(name))
+      or any proposal in proposals { proposal.kicker.name == name }
+  }
+
   var changed = copy settings
   for proposal in proposals { changed[proposal.kicker.name] = proposal.kick }
   changed
