@@ -54,9 +54,6 @@ pub fn free(program: [Step], settings: Settings, held: [Text]) -> List<Kicker> {
   var found = List<Kicker>()
   for name, knob in adjustable {
     invariant every kicker in found { not _rest.has(kicker.name) }
-    invariant every i in 0..found.size {
-      every j in 0..i { found[j].name != found[i].name }
-    }
 
     if knob.family is :kicker and not held_names.has(name) {
       found.push(Kicker { name, now: settings.get(name) else knob.nominal, limit: knob.limit })

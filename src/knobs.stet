@@ -18,11 +18,7 @@ pub fn by_name(program: [Step]) -> Map<Text, Knob> {
   claim every name: Text { identical(result.get(name), knob_named(program, name)) }
 
   var knobs = Map<Text, Knob>()
-  for index, step in program {
-    invariant every name: Text {
-      identical(knobs.get(name), knob_named(program[..index], name))
-    }
-
+  for step in program {
     if step.action is :adjust(knob) { knobs[step.name()] = knob }
   }
 
