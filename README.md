@@ -2,16 +2,17 @@
 
 Compiles an accelerator beamline to transfer maps. It expands nested, repeated and reversed
 sections, places monitors, and premultiplies each fixed stretch. What's left is a short program that
-predicts the monitors' readings for any setting of the adjustable magnets.
+predicts the monitors' readings for any setting of the adjustable magnets. It also finds the kicker
+settings that steer the beam to where you want it.
 
 Build it with `stet build -o tmp/beamline`, and put that file on your PATH.
 
     $ beamline compile examples/transfer.beam
     transfer: 107 elements in 13 steps, 67.000000 m
      from (m)     to (m)
-     0.000000   0.200000  adjust  H1  # kicker, nominal kick=0rad
+     0.000000   0.200000  adjust  H1  # kicker, nominal kick=0rad, limit=0.002rad
      0.200000   2.200000  map     [1 2; 0 1]  # long
-     2.200000   2.400000  adjust  H2  # kicker, nominal kick=0rad
+     2.200000   2.400000  adjust  H2  # kicker, nominal kick=0rad, limit=0.002rad
      2.400000   3.500000  map     [1 1.1; 0 1]  # long
      3.500000   3.500000  read    SCREEN
      3.500000   4.400000  map     [1 0.9; 0 1]  # long
@@ -41,9 +42,58 @@ A reading that's lost to rounding isn't flagged. A line that magnifies the beam 
 shrinks it again loses about two of its 16 digits for each factor of ten, so about four are left at
 a million times, and none at 100 million.
 
-The exit code is 1 for a mistake in the beamline or a result that overflows, 2 for a wrong option
-or setting or a file that can't be read, and 3 if the output can't be written. It's 102 if memory
-can't be allocated, and 141 if the output's reader goes away, as after `| head`.
+The exit code is 1 for a mistake in the beamline or a result that overflows, 2 for a wrong option,
+setting or goal or a file that can't be read, and 3 if the output can't be written. It's 102 if
+memory can't be allocated, and 141 if the output's reader goes away, as after `| head`.
+
+## Steering the beam
+
+`beamline steer FILE GOALS` finds the kickers' settings. To center a beam, list where it was seen.
+This is examples/measured.goals:
+
+    # Positions that were measured in transfer.beam, with both kickers off.
+    BPM[1] seen=3.3mm weight=3  # The gap is narrow here.
+    BPM[2] seen=-1.7mm
+    BPM[3] seen=-0.2mm
+
+Then run:
+
+    $ beamline steer examples/transfer.beam examples/measured.goals
+    kicker  now (mrad)  new (mrad)
+    H1        0.000000   -0.770708
+    H2        0.000000    0.472794
+
+    monitor   now (mm)  want (mm)  after (mm)
+    BPM[1]    3.300000   0.000000    0.000601
+    BPM[2]   -1.700000   0.000000    0.011787
+    BPM[3]   -0.200000   0.000000   -0.012401
+
+    rms miss: 2.146315 mm now, 0.009884 mm after
+
+"After" comes from the new settings as they're printed, which `predict` accepts, as in
+`--set H1=-0.770708mrad`. The rms is unweighted. If any new settings are at their limits, a last
+line names those kickers, as in `at limit: H1 H2`. A goal that's out of reach isn't an error.
+
+GOALS has 1 to 1,000 monitors, one on each line, named just as `predict` prints them. Blank lines and
+`#` comments are skipped. Either file may be `-`, but not both.
+
+| Parameter | Meaning | Default |
+|-|-|-|
+| `seen` | The position that's measured now. Steering adds the predicted change to it | The prediction |
+| `want` | The position that's wanted | 0 |
+| `weight` | A positive number that multiplies the miss | 1 |
+
+`--set`, `--position` and `--angle` describe the machine now, as for `predict`. The free kickers are
+the beamline's adjustable ones, except those that a `--hold NAME` names, and there have to be 1 to 300.
+Copies of a kicker count once. Every other magnet stays as it is.
+
+Of all the settings within the limits, `steer` chooses the one with the least sum of
+(`weight` × miss in mm)² for each goal, and (P × change in mrad)² for each free kicker. P is
+`--penalty`, which is at least 0.001 and is that by default. The last one given counts. Raise it to
+stop kickers fighting over noise. An overflow, even at a monitor with no goal, refuses the whole answer.
+
+With 300 kickers and 1,000 goals it took under a second, however many were at their limits. On lines
+of 20,000,000 elements it took up to 5 s and 3.6 GB.
 
 ## Describing a line
 
@@ -57,8 +107,8 @@ This is examples/transfer.beam:
     quad  QD   length=500mm k=-0.9
     bend  B    length=1.5m angle=3deg edge=1.5deg
 
-    adjustable kicker H1 length=200mm kick=0mrad
-    adjustable kicker H2 length=200mm kick=0mrad
+    adjustable kicker H1 length=200mm kick=0mrad limit=2mrad
+    adjustable kicker H2 length=200mm kick=0mrad limit=2mrad
     adjustable quad   QM length=600mm k=0.2
 
     monitor BPM
@@ -74,7 +124,7 @@ This is examples/transfer.beam:
 | `drift` | `length` | Empty space |
 | `quad` | `length`, `k` in 1/m² | A thick quadrupole, which focuses if `k` is positive |
 | `lens` | `power` in 1/m | A thin lens, with a focal length of 1/`power` |
-| `kicker` | `length`, `kick` | A steering magnet, which adds the angle `kick` at its middle |
+| `kicker` | `length`, `kick`, optional `limit` | A steering magnet, which adds the angle `kick` at its middle |
 | `bend` | `length`, `angle`, optional `edge` | A dipole. `edge` turns both faces: 0 is a sector magnet, and half of `angle` a rectangular one |
 | `matrix` | `length`, `r11`, `r12`, `r21`, `r22` | Any other element, by its whole matrix in meters and radians |
 | `monitor` | optional `at` | Goes in a line by name, or with `at`, at that distance from the beamline's start |
@@ -84,6 +134,9 @@ This is examples/transfer.beam:
 - `adjustable` can go before `quad`, `lens` or `kicker`. The strength in the file is used unless
   `--set` gives another. All the copies of a magnet share one setting, so magnets that are set apart
   need different names.
+- Only an adjustable kicker can have a `limit`, a positive angle that's its largest kick either way.
+  A kick and its limit are both rounded to 0.000001 mrad, and may then be equal. A `kick` beyond it is
+  a mistake in the file, even if the beamline doesn't use that kicker, and a `--set` beyond it is refused.
 - A bend's `edge` must be less than 90 degrees either way, in any unit, even if the beamline doesn't
   use that bend. So a rectangular magnet turns by less than 180 degrees. `angle` itself has no bound.
 - An item is a name that's defined above, a group `(A B)`, a repeat `3*A` or a reversal `-A`.
@@ -130,7 +183,10 @@ fit in memory.
 - Each map combines its elements' matrices in beam order. Multiplying two matrices is only tested.
 - Every setting goes to the magnet that it names, and to no other: as an angle for a kicker, and as
   a plain number for a quad or a lens. Settings are refused just when one names no adjustable
-  magnet of the line, repeats a name or can't be read. Reading a number and its unit is only tested.
+  magnet of the line, repeats a name, can't be read or is beyond its limit. Reading a number and its
+  unit is only tested.
+- For angles of up to 1,000 rad, comparing after rounding never refuses a kick that's within its limit,
+  and never passes one that's more than 0.0000011 mrad beyond it. The exact rounding is only tested.
 - An adjustable magnet acts by the formula for a fixed one of its kind and length, at its setting,
   or at its nominal strength if it has none. The formulas, and that the parser gives them to fixed
   magnets, are only tested.
@@ -139,6 +195,10 @@ fit in memory.
   one matrix to the beam is only tested.
 - Once the monitors are placed and the settings read, the only refusal is for a map or a reading
   that overflows. One such reading refuses the whole prediction.
+- If steering isn't refused, the free kickers are just the adjustable kickers that aren't held, once
+  each, with their own limits and settings. Their order, and when it's refused, are only tested.
+- An answer has a new setting for each free kicker and for nothing else, and the predictions behind it
+  leave every other magnet as it is.
 
 ## What's only tested
 
@@ -149,9 +209,16 @@ fit in memory.
   against a particle that's traced by geometry. A rectangular bend has to act as a drift.
 - That the reduced program agrees, up to float rounding, with a model that walks the beam through
   every element while several magnets are set. No limit on that rounding is proved.
+- That `steer` finds the least sum, and the positions that it gives. It's compared with a model that
+  tries every way to put three kickers at their limits. It computes with about 32 digits, since large
+  weights magnify rounding, but no limit on that rounding is proved.
+- That `predict` accepts the settings for 300 kickers, and agrees on where they put the beam.
 - That twenty million elements, or sections nested a million deep, neither crash nor stall the tool.
 
 ## What's checked at run time
 
 A declared `length`, that a monitor has no length, that every bend's `edge` is under 90 degrees, and
 that every matrix and reading printed is finite, are checked on every run.
+So is that each `kick` in the
+file is within its limit. Each new setting that `steer` prints is read back as `--set` would read it
+and checked against its limit, and it's proved that none skips that check.

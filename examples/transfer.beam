@@ -6,8 +6,8 @@ quad  QF   length=500mm k=0.9
 quad  QD   length=500mm k=-0.9
 bend  B    length=1.5m angle=3deg edge=1.5deg
 
-adjustable kicker H1 length=200mm kick=0mrad
-adjustable kicker H2 length=200mm kick=0mrad
+adjustable kicker H1 length=200mm kick=0mrad limit=2mrad
+adjustable kicker H2 length=200mm kick=0mrad limit=2mrad
 adjustable quad   QM length=600mm k=0.2
 
 monitor BPM

@@ -449,20 +449,27 @@ test "steer proposes nothing that predict would refuse, even past the last goal"
 
 const readme: Str = embed "../README.md"
 const transfer_beam: Str = embed "../examples/transfer.beam"
+const measured_goals: Str = embed "../examples/measured.goals"
 
 // Returns the arguments of each command that README.md shows, and the output below it.
 fn readme_sessions() -> List<(Text, Text)> {
-  readme.split_text("\n\n").filter_map(paragraph => {
-    (arguments, output) = (try paragraph.strip_prefix("    $ beamline ")).cut('\n')
-    rows = (try output).lines().map(row => row.trim_prefix("    "))
-    ("{arguments}", rows.join("\n"))
+  readme.split_text("\n    $ beamline ").list()[1..].map(session => {
+    lines = session.lines()
+    end = lines[1..].find_where(row => not row.is_empty() and not row.starts_with("    "))
+      else lines.size - 1
+    rows = lines[1..end + 1].map(row => row.trim_prefix("    "))
+    ("{lines[0]}", "{rows.join("\n").trim_end()}")
   })
 }
 
 test "README.md's commands print what it shows" with scenarios {
   sessions = readme_sessions()
-  expect sessions.size >= 2 and sessions.size == readme.count("$ beamline")
-  scenarios.run(main, autostart: false, files: [("examples/transfer.beam", transfer_beam)], () => {
+  expect sessions.size >= 3 and sessions.size == readme.count("$ beamline")
+  examples = [
+    ("examples/transfer.beam", transfer_beam),
+    ("examples/measured.goals", measured_goals),
+  ]
+  scenarios.run(main, autostart: false, files: examples.map(x => (x.0, x.1.bytes)), () => {
     for (arguments, output) in sessions { expect run_command(arguments) == prints(output) }
   })
 }
@@ -472,4 +479,35 @@ test "README.md's listing is the example file" {
   (listing, _) = rest.cut_text("\n| Statement")
   statements = transfer_beam.lines().filter(row => not row.starts_with("#")).join("\n")
   expect listing.replace("\n    ", "\n").trim() == statements.trim()
+}
+
+test "README.md lists the example's goals" {
+  expect readme.replace("\n    ", "\n").contains(measured_goals)
+}
+
+test "measured and predicted goals are weighed together, on the machine as it's set"
+    with scenarios {
+  wanted = """
+    # measured
+    BPM[3] seen=-1.2mm
+    BPM[1] weight=3 seen=6.4mm  # the narrow gap
+
+    SCREEN want=250um
+    """
+  expected = """
+    kicker  now (mrad)  new (mrad)
+    H1        0.500000   -0.532222
+    H2        0.000000    0.349008
+
+    monitor   now (mm)  want (mm)  after (mm)
+    SCREEN    2.700000   0.250000   -0.390745
+    BPM[1]    6.400000   0.000000    0.040284
+    BPM[3]   -1.200000   0.000000    0.227772
+
+    rms miss: 4.016736 mm now, 0.393301 mm after
+    """
+  with_tool(() => {
+    expect steer(transfer_beam, wanted, "--set H1=0.5mrad --set QM=0.35 --position 1mm")
+      == prints(expected)
+  })
 }
