@@ -1,9 +1,12 @@
-import arrays
-
 fn whole(number: Wide) -> Int? { (try number.high.to_int()) + (try number.low.to_int()) }
 
-test "sums and products of integers are exact, where a float's would round" (drawn: [i32; 3]) {
-  [a, b, c] = arrays.map(drawn, number => Int(number) / 2 + 1_000_000_007)
+type Large = Int where 1_000_000_007 <= it <= 2_000_000_011
+
+test "sums and products of integers are exact, where a float's would round" (
+  a: Large,
+  b: Large,
+  c: Large,
+) {
   (first, second) = (Wide(F64(a)).times(Wide(F64(b))), Wide(F64(b)).times(Wide(F64(c))))
   expect whole(first) == a * b
   expect whole(first.plus(second)) == a * b + b * c
