@@ -41,7 +41,8 @@ None.
   even if it isn't used. A beamline is checked for that first, then for its limit of elements, and
   then against its declared `length`. Only a file's first mistake is reported.
 - When a kick or a limit is rounded to 0.000001 mrad, a half goes away from zero, in any unit.
-- A positive limit that rounds to 0 is valid. Its kicker is steered to 0, and is listed as at its limit.
+- A positive limit that rounds to 0 is valid. Its kicker is steered to 0, and is listed as at its
+  limit.
 - `compile` prints a limit to nine digits, as it does a kick, and not rounded to 0.000001 mrad.
 - Lines of GOALS end as a beamline file's do, and only its first mistake is reported. GOALS that
   isn't UTF-8 is such a mistake (exit 2).

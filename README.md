@@ -74,8 +74,8 @@ Then run:
 `--set H1=-0.770708mrad`. The rms is unweighted. If any new settings are at their limits, a last
 line names those kickers, as in `at limit: H1 H2`. A goal that's out of reach isn't an error.
 
-GOALS has 1 to 1,000 monitors, one on each line, named just as `predict` prints them. Blank lines and
-`#` comments are skipped. Either file may be `-`, but not both.
+GOALS has 1 to 1,000 monitors, one on each line, named just as `predict` prints them. Blank lines
+and `#` comments are skipped. Either file may be `-`, but not both.
 
 | Parameter | Meaning | Default |
 |-|-|-|
@@ -84,13 +84,13 @@ GOALS has 1 to 1,000 monitors, one on each line, named just as `predict` prints 
 | `weight` | A positive number that multiplies the miss | 1 |
 
 `--set`, `--position` and `--angle` describe the machine now, as for `predict`. The free kickers are
-the beamline's adjustable ones, except those that a `--hold NAME` names, and there have to be 1 to 300.
-Copies of a kicker count once. Every other magnet stays as it is.
+the beamline's adjustable ones, except those that a `--hold NAME` names, and there have to be 1 to
+300. Copies of a kicker count once. Every other magnet stays as it is.
 
-Of all the settings within the limits, `steer` chooses the one with the least sum of
-(`weight` × miss in mm)² for each goal, and (P × change in mrad)² for each free kicker. P is
-`--penalty`, which is at least 0.001 and is that by default. The last one given counts. Raise it to
-stop kickers fighting over noise. An overflow, even at a monitor with no goal, refuses the whole answer.
+Of all the settings within the limits, `steer` chooses the one with the least sum of (`weight` ×
+miss in mm)² for each goal, and (P × change in mrad)² for each free kicker. P is `--penalty`, which
+is at least 0.001 and is that by default. The last one given counts. Raise it to stop kickers
+fighting over noise. An overflow, even at a monitor with no goal, refuses the whole answer.
 
 With 300 kickers and 1,000 goals it took under a second, however many were at their limits. On lines
 of 20,000,000 elements it took up to 5 s and 3.6 GB.
@@ -135,8 +135,9 @@ This is examples/transfer.beam:
   `--set` gives another. All the copies of a magnet share one setting, so magnets that are set apart
   need different names.
 - Only an adjustable kicker can have a `limit`, a positive angle that's its largest kick either way.
-  A kick and its limit are both rounded to 0.000001 mrad, and may then be equal. A `kick` beyond it is
-  a mistake in the file, even if the beamline doesn't use that kicker, and a `--set` beyond it is refused.
+  A kick and its limit are both rounded to 0.000001 mrad, and may then be equal. A `kick` beyond it
+  is a mistake in the file, even if the beamline doesn't use that kicker, and a `--set` beyond it is
+  refused.
 - A bend's `edge` must be less than 90 degrees either way, in any unit, even if the beamline doesn't
   use that bend. So a rectangular magnet turns by less than 180 degrees. `angle` itself has no bound.
 - An item is a name that's defined above, a group `(A B)`, a repeat `3*A` or a reversal `-A`.
@@ -185,8 +186,9 @@ fit in memory.
   a plain number for a quad or a lens. Settings are refused just when one names no adjustable
   magnet of the line, repeats a name, can't be read or is beyond its limit. Reading a number and its
   unit is only tested.
-- For angles of up to 1,000 rad, comparing after rounding never refuses a kick that's within its limit,
-  and never passes one that's more than 0.0000011 mrad beyond it. The exact rounding is only tested.
+- For angles of up to 1,000 rad, comparing after rounding never refuses a kick that's within its
+  limit, and never passes one that's more than 0.0000011 mrad beyond it. The exact rounding is only
+  tested.
 - An adjustable magnet acts by the formula for a fixed one of its kind and length, at its setting,
   or at its nominal strength if it has none. The formulas, and that the parser gives them to fixed
   magnets, are only tested.
@@ -197,8 +199,8 @@ fit in memory.
   that overflows. One such reading refuses the whole prediction.
 - If steering isn't refused, the free kickers are just the adjustable kickers that aren't held, once
   each, with their own limits and settings. Their order, and when it's refused, are only tested.
-- An answer has a new setting for each free kicker and for nothing else, and the predictions behind it
-  leave every other magnet as it is.
+- An answer has a new setting for each free kicker and for nothing else, and the predictions behind
+  it leave every other magnet as it is.
 
 ## What's only tested
 
@@ -210,8 +212,8 @@ fit in memory.
 - That the reduced program agrees, up to float rounding, with a model that walks the beam through
   every element while several magnets are set. No limit on that rounding is proved.
 - That `steer` finds the least sum, and the positions that it gives. It's compared with a model that
-  tries every way to put three kickers at their limits. It computes with about 32 digits, since large
-  weights magnify rounding, but no limit on that rounding is proved.
+  tries every way to put three kickers at their limits. It computes with about 32 digits, since
+  large weights magnify rounding, but no limit on that rounding is proved.
 - That `predict` accepts the settings for 300 kickers, and agrees on where they put the beam.
 - That twenty million elements, or sections nested a million deep, neither crash nor stall the tool.
 
