@@ -1,5 +1,5 @@
-// Compares steering with a model that's written from its definition. The model learns the sum from
-// whole predictions, and tries every way to put the kickers at their limits.
+// Compares steering with a model that's written from its definition. The model walks the beam
+// through each element, and tries every way to put the kickers at their limits.
 import ./compiler
 import ./parser
 
@@ -17,66 +17,89 @@ fn Dial.limit(self) -> F64? { F64(@now.abs()) + F64(try @spare) / 4.0 }
 const names: List<Text> = ["h1", "h2", "h3"]
 const off_axis = Beam { position: 0.002, angle: -0.001 }
 
-data Model { program: List<Step>, dials: [Dial; 3], wishes: List<Wish?>, penalty: F64 }
+data Model { line: List<Part>, dials: [Dial; 3], wishes: List<Wish?>, penalty: F64 }
 
-fn machine(kicks: [F64]) -> Settings {
-  var settings: Settings = Map.of_pairs([("held", 0.0004), ("focus", 0.25)])
-  for i, name in names { settings[name] = kicks[i] / 1000.0 }
-  settings
+fn Model.now(self) -> List<Wide> { @dials.map(dial => Wide(F64(dial.now))) }
+
+fn Model.predict(self, kicks: [Wide]) -> List<Wide> {
+  var position = Wide(2.0), angle = Wide(-1.0), readings = List<Wide>()
+  for part in @line {
+    (length, kick) = match part {
+      :gap => (1.0, Wide(0.0))
+      :h1 => (0.0, kicks[0])
+      :h2 => (0.2, kicks[1])
+      :h3 => (0.4, kicks[2])
+      :held => (0.0, Wide(0.4))
+      :focus => (0.0, position.times(Wide(-0.25)))
+      :bump => (0.0, Wide(0.3))
+      :screen => (0.0, Wide(0.0))
+    }
+
+    position = position.plus(angle.times(Wide(length / 2.0)))
+    angle = angle.plus(kick)
+    position = position.plus(angle.times(Wide(length / 2.0)))
+    if part is :screen { readings.push(position) }
+  }
+
+  readings
 }
 
-fn Model.now(self) -> List<F64> { @dials.map(dial => F64(dial.now)) }
-
 // Returns each goal's weight, and its miss with these settings.
-fn Model.misses(self, kicks: [F64]) -> List<(F64, F64)> {
-  before = tracking.predict(@program, machine(@now()), off_axis)
-  after = tracking.predict(@program, machine(kicks), off_axis)
-  var misses = List<(F64, F64)>()
+fn Model.misses(self, kicks: [Wide]) -> List<(Wide, Wide)> {
+  (before, after) = (@predict(@now()), @predict(kicks))
+  var misses = List<(Wide, Wide)>()
   for i, drawn in @wishes {
     wish = drawn else continue
-    now = wish.seen.map(seen => F64(seen)) else before[i].millimeters()
-    change = after[i].millimeters() - before[i].millimeters()
-    misses.push((F64(wish.weight), now + change - F64(wish.want)))
+    now = wish.seen.map(seen => Wide(F64(seen))) else before[i]
+    change = after[i].minus(before[i])
+    misses.push((Wide(F64(wish.weight)), now.plus(change).minus(Wide(F64(wish.want)))))
   }
 
   misses
 }
 
 // The sum is that of the squares of these.
-fn Model.terms(self, kicks: [F64]) -> List<F64> {
-  @misses(kicks).map(((weight, miss)) => weight * miss)
-    + List.filled_by(3, i => @penalty * (kicks[i] - F64(@dials[i].now)))
+fn Model.terms(self, kicks: [Wide]) -> List<Wide> {
+  now = @now()
+  @misses(kicks).map(((weight, miss)) => weight.times(miss))
+    + List.filled_by(3, i => Wide(@penalty).times(kicks[i].minus(now[i])))
+}
+
+fn dot(a: [Wide], b: [Wide]) -> Wide {
+  var total = Wide(0.0)
+  for i, number in a { total = total.plus(number.times(b[i])) }
+  total
 }
 
 // Returns the best settings if only the `loose` kickers move, and they have no limits. The others'
 // best settings, and so the terms, follow a straight line as the first of them moves.
-fn Model.relaxed(self, kicks: [F64], loose: [Int]) -> List<F64> {
+fn Model.relaxed(self, kicks: [Wide], loose: [Int]) -> List<Wide> {
   first = loose.first() else return kicks
   var moved = copy kicks
-  moved[first] += 1.0
+  moved[first] = moved[first].plus(Wide(1.0))
   (a, b) = (@relaxed(kicks, loose[1..]), @relaxed(moved, loose[1..]))
   (at_a, at_b) = (@terms(a), @terms(b))
-  slope = List.filled_by(at_a.size, i => at_b[i] - at_a[i])
-  distance = -math.dot(at_a, slope) / math.dot(slope, slope)
-  List.filled_by(3, i => a[i] + distance * (b[i] - a[i]))
+  slope = List.filled_by(at_a.size, i => at_b[i].minus(at_a[i]))
+  excess = dot(at_a, slope).over(dot(slope, slope))
+  List.filled_by(3, i => a[i].minus(excess.times(b[i].minus(a[i]))))
 }
 
 // In the right choice, no loose kicker is past its limit, and no other would leave its limit if it
 // were let loose. Comparing the sums wouldn't do, since they can differ by less than they round.
 fn Model.best(self) -> List<F64> {
   limits = @dials.map(dial => dial.limit() else F64.infinity())
-  var best = @now(), least = F64.infinity()
+  var best = List<F64>(), least = F64.infinity()
   for choice in 0..27 {
     sides = [choice % 3 - 1, choice / 3 % 3 - 1, choice / 9 - 1].map(side => F64(side))
     if [0, 1, 2].any(i => sides[i] != 0.0 and @dials[i].limit() is none) { continue }
     loose = [0, 1, 2].filter(i => sides[i] == 0.0)
-    start = List.filled_by(3, i => if loose.has(i) { 0.0 } else { sides[i] * limits[i] })
-    kicks = @relaxed(start, loose)
+    start = List.filled_by(3, i => Wide(if loose.has(i) { 0.0 } else { sides[i] * limits[i] }))
+    kicks = @relaxed(start, loose).map(kick => kick.float())
     var fault = 0.0
     for i, kick in kicks {
       fault = max(fault, kick.abs() - limits[i])
       if not loose.has(i) {
-        fault = max(fault, limits[i] - sides[i] * @relaxed(start, loose + [i])[i])
+        fault = max(fault, limits[i] - sides[i] * @relaxed(start, loose + [i])[i].float())
       }
     }
 
@@ -96,7 +119,43 @@ fn beamline_text(parts: [Part], dials: [Dial; 3]) -> Text {
     if dial.limit() is some(limit) { text.add(" limit={limit}mrad") }
   }
 
-  "{text} beamline x (held h1 gap screen h2 h3 {parts.map(part => part.name).join(" ")} screen)"
+  "{text} beamline x ({parts.map(part => part.name).join(" ")})"
+}
+
+fn check_steering(
+  parts: [Part],
+  dials: [Dial; 3],
+  earlier: [Wish?; 3],
+  last: Wish,
+  penalty: Penalty,
+) {
+  var line: List<Part> = [:held, :h1, :gap, :screen, :h2, :h3]
+  line += parts + [:screen]
+  program = compiler.compile(parser.parse(beamline_text(line, dials)))
+  var wishes = List.filled_by(parts.count(part => part is :screen) + 1, i => earlier[i % 3])
+  wishes.push(last)
+  var text = ""
+  for i, drawn in wishes {
+    wish = drawn else continue
+    text.add("\nscreen[{i + 1}] want={wish.want}mm weight={wish.weight}")
+    if wish.seen is some(seen) { text.add(" seen={seen}mm") }
+  }
+
+  model = Model { line, dials, wishes, penalty }
+  var settings: Settings = Map.of_pairs([("held", 0.0004), ("focus", 0.25)])
+  for i, name in names { settings[name] = F64(dials[i].now) / 1000.0 }
+  free = kickers.free(program, settings, ["held"])
+  plan = steer(program, settings, off_axis, free, goals.parse(text, program), penalty)
+  expect plan.proposals.map(proposal => proposal.kicker.name) == names
+  printed = plan.proposals.filter_map(proposal => proposal.printed.to_float())
+  best = model.best()
+  for i in 0..3 { expect printed[i].is_near(best[i], 6e-7) }
+
+  misses = model.misses(printed.map(kick => Wide(kick)))
+  expect plan.outcomes.size == misses.size
+  for i, row in plan.outcomes {
+    expect (row.after - row.want).is_near(misses[i].1.float(), 1e-9)
+  }
 }
 
 test "steering finds the best settings within the limits, and says what they'll do" (
@@ -107,26 +166,16 @@ test "steering finds the best settings within the limits, and says what they'll 
   is_cautious: Bool,
 ) {
   set_time_limit(120s)
-  program = compiler.compile(parser.parse(beamline_text(parts, dials)))
-  penalty: Penalty = if is_cautious { 2.0 } else { 0.001 }
-  var wishes = List.filled_by(parts.count(part => part is :screen) + 1, i => earlier[i % 3])
-  wishes.push(last)
-  var text = ""
-  for i, drawn in wishes {
-    wish = drawn else continue
-    text.add("\nscreen[{i + 1}] want={wish.want}mm weight={wish.weight}")
-    if wish.seen is some(seen) { text.add(" seen={seen}mm") }
-  }
+  check_steering(parts, dials, earlier, last, if is_cautious { 2.0 } else { 0.001 })
+}
 
-  model = Model { program, dials, wishes, penalty }
-  settings = machine(model.now())
-  free = kickers.free(program, settings, ["held"])
-  plan = steer(program, settings, off_axis, free, goals.parse(text, program), penalty)
-  expect plan.proposals.map(proposal => proposal.kicker.name) == names
-  printed = plan.proposals.filter_map(proposal => proposal.printed.to_float())
-  for i, best in model.best() { expect printed[i].is_near(best, 6e-7) }
-
-  misses = model.misses(printed)
-  expect plan.outcomes.size == misses.size
-  for i, row in plan.outcomes { expect (row.after - row.want).is_near(misses[i].1, 1e-9) }
+test "goals that conflict at one place leave the sixth place right, which floats wouldn't" {
+  off = Dial { now: 0, spare: none }
+  check_steering(
+    [:h3, :h3, :gap, :held, :gap, :screen],
+    [off, off, Dial { now: -3, spare: none }],
+    [Wish { seen: 2, want: 0, weight: 1 }, Wish { seen: 3, want: 3, weight: 3 }, none],
+    Wish { seen: none, want: 2, weight: 2 },
+    0.001,
+  )
 }
