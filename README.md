@@ -220,7 +220,6 @@ fit in memory.
 ## What's checked at run time
 
 A declared `length`, that a monitor has no length, that every bend's `edge` is under 90 degrees, and
-that every matrix and reading printed is finite, are checked on every run.
-So is that each `kick` in the
-file is within its limit. Each new setting that `steer` prints is read back as `--set` would read it
-and checked against its limit, and it's proved that none skips that check.
+that every matrix and reading printed is finite, are checked on every run. So is that each `kick`
+in the file is within its limit. Each new setting that `steer` proposes is read back as `--set` would
+read it and checked against its limit, and it's proved that none skips that check.
