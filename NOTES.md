@@ -1,7 +1,9 @@
 # Notes
 
 ## Open questions
-None.
+- Should `at limit:` also name a kicker that has run out at its last whole step, short of its limit?
+  Today it doesn't, as that line is for a new setting that equals its limit. With `limit=1mrad` and
+  `step=0.3mrad`, a kicker stops at 0.9 mrad, and nothing says that it has run out.
 
 ## Rules that must always hold
 1. The expanded elements add up to my line's length, to the micrometer, before and after monitors
@@ -19,8 +21,13 @@ None.
    refused for its count.
 9. No kick beyond its limit is ever accepted or proposed, and `predict` accepts every setting that
    `steer` prints.
-10. No other settings within the limits have a smaller sum than those of `steer`, up to rounding.
+10. No other settings within the limits have a smaller sum, up to rounding, than those that `steer`
+    finds before it puts them on whole steps.
 11. Steering changes only the free kickers.
+12. Every setting that `steer` proposes for a kicker with a step is a whole number of its steps, to
+    the six places printed.
+13. A step never changes what `predict` prints, and a file with no steps gets the same answers as
+    it did before there were steps.
 
 ## Other rules
 - A monitor with `at=` goes after any elements of no length at the same distance, so it sees their
@@ -40,10 +47,16 @@ None.
 - Any section of 2^63 micrometers or more, or of more than 2^48 elements, is refused as too large,
   even if it isn't used. A beamline is checked for that first, then for its limit of elements, and
   then against its declared `length`. Only a file's first mistake is reported.
-- When a kick or a limit is rounded to 0.000001 mrad, a half goes away from zero, in any unit.
+- When a kick, a limit or a whole number of steps is rounded to 0.000001 mrad, a half goes away from
+  zero, in any unit.
 - A positive limit that rounds to 0 is valid. Its kicker is steered to 0, and is listed as at its
   limit.
-- `compile` prints a limit to nine digits, as it does a kick, and not rounded to 0.000001 mrad.
+- `compile` prints a limit or a step to nine digits, as it does a kick, and not rounded to
+  0.000001 mrad.
+- If the nearest whole step is beyond a kicker's limit, compared as any kick is, the kicker gets the
+  next one toward zero. A step larger than the limit is valid, and its kicker is steered to 0.
+- The nearest whole step is chosen by its exact size, and is then rounded for printing. If it's too
+  large for a float in mrad, that's an overflow.
 - Lines of GOALS end as a beamline file's do, and only its first mistake is reported. GOALS that
   isn't UTF-8 is such a mistake (exit 2).
 - Holding a kicker twice is the same as holding it once.
