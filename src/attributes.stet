@@ -1,5 +1,6 @@
 // The `key=value` pairs that follow a name in a beamline file.
 import scan { Scanner }
+import ./supply { StepSize }
 import ./units { AcuteAngle, Micrometers, Quantity }
 
 const key_bytes = ascii_set_where(c => c is 'a'..='z' | 'A'..='Z' | '0'..='9' | '_')
@@ -57,6 +58,14 @@ pub fn Attributes.positive(edit self, key: Str, quantity: Quantity) -> F64 {
   offset = @offset_of(key)
   value = @float(key, quantity)
   if value > 0.0 { value } else { fail @start.error_at(offset, "{key} must be more than 0") }
+}
+
+pub fn Attributes.step_size(edit self, key: Str) -> StepSize {
+  pair = @remove(key)
+  supply.read_step(pair.value) else fail @start.error_at(
+    pair.offset,
+    "{key} must be an angle of at least 0.000001mrad, written in rad, mrad, urad or deg",
+  )
 }
 
 // Returns where a pair that hasn't been used yet begins.

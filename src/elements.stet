@@ -1,5 +1,6 @@
 // The parts that a beamline is made of.
 import ./optics { Transfer }
+import ./supply { StepSize }
 import ./units { Micrometers, Quantity }
 
 // The magnets that have a single strength, which operators may be allowed to adjust.
@@ -17,10 +18,12 @@ pub fn Family.transfer(self, length: Micrometers, strength: F64) -> Transfer {
   }
 }
 
-// An adjustable magnet, its strength when no setting is given, and a kicker's largest kick.
-pub data Knob { family: Family, nominal: F64, limit: F64? = none }
+// An adjustable magnet, its strength when no setting is given, and a kicker's largest kick and
+// its supply's step. The step is shared, since a program has a Knob for each copy of the magnet.
+pub data Knob { family: Family, nominal: F64, limit: F64? = none, step: Frozen<StepSize>? = none }
   where if limit is some(largest) { family is :kicker and largest > 0.0 } else { true },
-    is_within(nominal, limit)
+    is_within(nominal, limit),
+    step is none or family is :kicker
 
 pub fn is_within(strength: F64, limit: F64?) -> Bool {
   largest = limit else return true

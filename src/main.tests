@@ -447,6 +447,46 @@ test "steer proposes nothing that predict would refuse, even past the last goal"
   })
 }
 
+test "a bad step is a mistake in the file, even if it isn't used" with scenarios {
+  step = each("0.0009urad", "0mrad", "-0.1mrad", "0.1", "1mm", "1e999rad")
+  line = """
+    drift D length=1m
+    adjustable kicker K length=0m kick=0mrad step={step}
+    beamline L ({each("D", "K D")})
+    """
+  with_tool(() => {
+    expect run_command(each("expand -", "compile -", "predict -"), input: line) == refuses(
+      1,
+      "<stdin>:2:42: step must be an angle of at least 0.000001mrad, "
+        + "written in rad, mrad, urad or deg",
+    )
+  })
+}
+
+// A line whose first kicker has these parameters.
+fn line_with(parameters: Str) -> Text {
+  """
+    drift D length=1m
+    adjustable kicker H1 length=0m {parameters}
+    adjustable kicker H2 length=0m kick=0mrad
+    monitor M
+    beamline L (H1 3*D M H2 3*D M)
+    """
+}
+
+test "a step never changes a prediction" with scenarios {
+  step = each("", "step=0.05mrad", "step=0.01deg", "step=1rad limit=0.123mrad")
+  (kick, command) = each(("0mrad", "predict - --set H1=0.123mrad"), ("0.123mrad", "predict -"))
+  expected = """
+    monitor    at (m)  position (mm)  angle (mrad)
+    M[1]     3.000000       0.369000      0.123000
+    M[2]     6.000000       0.738000      0.123000
+    """
+  with_tool(() => {
+    expect run_command(command, input: line_with("kick={kick} {step}")) == prints(expected)
+  })
+}
+
 const readme: Str = embed "../README.md"
 const transfer_beam: Str = embed "../examples/transfer.beam"
 const measured_goals: Str = embed "../examples/measured.goals"

@@ -10,6 +10,7 @@ import ./elements { Element, Family, Knob, element }
 import ./monitors { Request }
 import ./optics { Transfer }
 import ./sections { Section, Times }
+import ./supply { StepSize }
 import ./units { AcuteAngle, Micrometers }
 
 const digits = ascii_set("0123456789")
@@ -105,9 +106,11 @@ fn Parser.magnet(
 ) -> Element {
   length: Micrometers = if family is :lens { 0 } else { given.length("length") }
   strength = given.float(family.parameter, family.quantity)
-  limit = @limit(is_adjustable and family is :kicker, strength, edit given)
+  can_steer = is_adjustable and family is :kicker
+  limit = @limit(can_steer, strength, edit given)
+  step = @step(can_steer, edit given)
   if is_adjustable {
-    return element(name, length, :adjustable(Knob { family, nominal: strength, limit }))
+    return element(name, length, :adjustable(Knob { family, nominal: strength, limit, step }))
   }
 
   element(name, length, :fixed(family.transfer(length, strength)))
@@ -126,6 +129,15 @@ fn Parser.limit(self, may_have_one: Bool, kick: F64, edit given: Attributes) -> 
   }
 
   limit
+}
+
+fn Parser.step(self, may_have_one: Bool, edit given: Attributes) -> Frozen<StepSize>? {
+  if not given.has("step") { return none }
+  if not may_have_one {
+    fail @input.error_at(given.offset_of("step"), "only an adjustable kicker can have a step")
+  }
+
+  Frozen.of(given.step_size("step"))
 }
 
 fn Parser.bend(self, name: Str, start: Size, edit given: Attributes) -> Element {

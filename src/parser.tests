@@ -169,6 +169,16 @@ test "nothing but an adjustable kicker has a limit" {
   expect refusal("drift x length=1m limit=1mrad") == "2:19: a drift has no limit"
 }
 
+test "nothing but an adjustable kicker has a step" {
+  magnet = each(
+    "kicker x length=0m kick=0.2mrad",
+    "adjustable quad x length=1m k=0",
+    "adjustable lens x power=0",
+  )
+  expect refusal("{magnet}\nstep=0.1mrad") == "3:1: only an adjustable kicker can have a step"
+  expect refusal("drift x length=1m step=0.1mrad") == "2:19: a drift has no step"
+}
+
 test "a declared length has to be right to the micrometer" {
   expect refusal("beamline main length=2.004006m (2*(a b c))") == "accepted"
   expect refusal("{each("line", "beamline")} x length=2.004007m (2*(a b c))")

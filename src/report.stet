@@ -40,9 +40,11 @@ pub fn reduced(name: Str, program: [Step]) -> Text {
 }
 
 fn knob_text(knob: Knob) -> Text {
-  Knob { family, nominal, limit } = knob
-  text = "{family.name}, nominal {family.parameter}={family.quantity.show(nominal)}"
-  if limit is some(largest) { "{text}, limit={Quantity.angle.show(largest)}" } else { text }
+  Knob { family, nominal, limit, step } = knob
+  var text = "{family.name}, nominal {family.parameter}={family.quantity.show(nominal)}"
+  if limit is some(largest) { text.add(", limit={Quantity.angle.show(largest)}") }
+  if step is some(size) { text.add(", step={Quantity.angle.show(size.radians)}") }
+  text
 }
 
 fn matrix_text(transfer: Transfer) -> Text {

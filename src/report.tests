@@ -24,6 +24,22 @@ test "a kicker's limit follows its nominal kick" {
     == ["adjust  H1  # kicker, nominal kick=-0.0009rad, limit=0.0009rad"]
 }
 
+test "a kicker's row ends with its step" {
+  line = """
+    drift D length=1m
+    adjustable kicker H1 length=0m step=0.1mrad kick=0.03mrad limit=2mrad
+    adjustable kicker H2 length=0m kick=0mrad step=250urad
+    monitor M
+    beamline L (H1 D H2 M)
+    """
+  expect steps_of(line) == [
+    "adjust  H1  # kicker, nominal kick=3e-05rad, limit=0.002rad, step=0.0001rad",
+    "map     [1 1; 0 1]  # D",
+    "adjust  H2  # kicker, nominal kick=0rad, step=0.00025rad",
+    "read    M",
+  ]
+}
+
 test "fixed kicks are shown even if they change only the position, or only the angle" {
   parts = "kicker K length=0m kick=1mrad kicker C length=0m kick=-1mrad drift D length=2m"
   expect steps_of("{parts} beamline x (C)") == ["map     [1 0; 0 1] + [0; -0.001]  # C"]

@@ -54,9 +54,15 @@ table scale(quantity: Quantity, unit: Str) -> F64? {
   _       | _      => none
 }
 
-fn number_and_unit(text: Str) -> (F64, Str)? {
+// Splits a quantity such as "1.5mrad" into its number and its unit.
+pub fn split_unit(text: Str) -> (Str, Str)? {
   unit_start = (try text.bytes.find_last_where(byte => not byte.is_letter())) + 1
-  (try text[..unit_start].to_float(), text[unit_start..])
+  (text[..unit_start], text[unit_start..])
+}
+
+fn number_and_unit(text: Str) -> (F64, Str)? {
+  (number, unit) = try split_unit(text)
+  (try number.to_float(), unit)
 }
 
 pub fn Quantity.read(self, text: Str) -> F64? {

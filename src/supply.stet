@@ -1,0 +1,48 @@
+// The steps that a kicker's power supply moves in. Floats would lose ties, so angles here are exact
+// numbers of nanoradians. One nanoradian is 0.000001 mrad, the last place that's printed.
+import big { Integer }
+import decimal
+import ./units { Quantity }
+
+// A step is `numerator / denominator` nanoradians. `radians` is only for showing it.
+pub type StepSize { pub readonly radians: F64, numerator: Integer, denominator: Integer }
+
+// These are enough to get the sixth place right in any setting that fits in a float.
+const pi_digits =
+  "3141592653589793238462643383279502884197169399375105820974944592307816406286208998628"
+    + "0348253421170679821480865132823066470938446095505822317253594081284811174502841027019"
+    + "3852110555964462294895493038196442881097566593344612847564823378678316527120190914564"
+    + "8566923460348610454326648213393607260249141273724587006606315588174881520920962829254"
+
+// Returns none unless it's an angle of at least 0.000001 mrad.
+pub fn read_step(text: Str) -> StepSize? {
+  radians = try Quantity.angle.read(text)
+  if radians <= 0.0 { return none }  // So an exponent such as e-999999999 is never multiplied out.
+
+  (number, unit) = try units.split_unit(text)
+  (digits, exponent) = (try decimal.split(number)).significant()
+  (unit_numerator, unit_denominator) = try nanoradians_in(unit)
+  numerator = integer(digits).mul(power_of_ten(max(exponent, 0))).mul(unit_numerator)
+  denominator = power_of_ten(max(-exponent, 0)).mul(unit_denominator)
+  if numerator.compare(denominator) < 0 { return none }
+  StepSize { radians, numerator, denominator }
+}
+
+// Returns a numerator and a denominator.
+fn nanoradians_in(unit: Str) -> (Integer, Integer)? {
+  one = Integer.from_int(1)
+  match unit {
+    "rad" => (power_of_ten(9), one)
+    "mrad" => (power_of_ten(6), one)
+    "urad" => (power_of_ten(3), one)
+    "deg" =>
+      (integer(pi_digits).mul(power_of_ten(9)), power_of_ten(pi_digits.size - 1).mul_int(180))
+    else => none
+  }
+}
+
+fn power_of_ten(exponent: Size) -> Integer { Integer.from_int(10).pow(exponent) }
+
+fn integer(digits: Str) -> Integer {
+  Integer.parse_decimal(digits, max_digits: digits.size) else panic("these aren't digits")
+}
