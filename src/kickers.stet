@@ -2,13 +2,14 @@
 import ./elements { Knob, is_within }
 import ./knobs { BadSetting }
 import ./steps { Step }
+import ./supply { StepSize }
 import ./tracking { Settings }
 import ./units { Quantity, rounded_size, six_places }
 
 const max_free = 300
 
-// `now` is its setting. Both angles are in radians.
-pub data Kicker { name: Text, now: F64, limit: F64? }
+// `now` is its setting. That and its limit are in radians.
+pub data Kicker { name: Text, now: F64, limit: F64?, step: Frozen<StepSize>? = none }
 
 pub fn Kicker.milliradians(self) -> F64 { @now * 1000.0 }
 
@@ -20,6 +21,7 @@ pub fn free(program: [Step], settings: Settings, held: [Text]) -> List<Kicker> {
         and knob.family is :kicker
         and not held.has(kicker.name)
         and identical(kicker.limit, knob.limit)
+        and identical(kicker.step, knob.step)
         and identical(
           kicker.now,
           if settings.has(kicker.name) { settings[kicker.name] } else { knob.nominal },
@@ -56,7 +58,8 @@ pub fn free(program: [Step], settings: Settings, held: [Text]) -> List<Kicker> {
     invariant every kicker in found { not _rest.has(kicker.name) }
 
     if knob.family is :kicker and not held_names.has(name) {
-      found.push(Kicker { name, now: settings.get(name) else knob.nominal, limit: knob.limit })
+      now = settings.get(name) else knob.nominal
+      found.push(Kicker { name, now, limit: knob.limit, step: knob.step })
     }
   }
 
@@ -87,18 +90,36 @@ pub type Proposal {
 
 fn read_milliradians(number: Str) -> F64? { Quantity.angle.read("{number}mrad") }
 
-// Returns the nearest setting within the limit that has six places, or none for an overflow.
+// Returns the nearest setting that the kicker can take, or none for an overflow.
 pub fn Kicker.propose(self, milliradians: F64) -> Proposal? {
   claim if result is some(proposal) { identical(proposal.kicker, self) }
 
+  var printed = try @to_six_places(milliradians)
+  if @step is some(step) { printed = try to_whole_steps(printed, step.value, @limit) }
+  Proposal { kicker: self, printed, kick: try read_milliradians(printed) }
+}
+
+// Returns the nearest setting within the limit that has six places.
+fn Kicker.to_six_places(self, milliradians: F64) -> Text? {
   var setting = milliradians.clamp(-@reach(), @reach())
   loop {
     printed = six_places(setting)
-    kick = try read_milliradians(printed)
-    if is_within(kick, @limit) { return Proposal { kicker: self, printed, kick } }
+    if is_within(try read_milliradians(printed), @limit) { return printed }
 
     // Past a million radians, converting to mrad and back can gain more than the last place.
     setting = setting.nextafter(0.0)
+  }
+}
+
+// Moves a printed setting that's within the limit to the nearest whole step that's within it too.
+fn to_whole_steps(setting: Str, step: StepSize, limit: F64?) -> Text? {
+  var count = step.nearest_count(supply.nanoradians_of(setting))
+  loop {
+    printed = supply.milliradians_text(step.times(count))
+    if is_within(try read_milliradians(printed), limit) { return printed }
+
+    // The next step toward zero is no larger than the setting, so this happens at most once.
+    count = count.sub_int(count.sign())
   }
 }
 

@@ -66,3 +66,78 @@ test "a limit of any size can be reached, and isn't passed" (digits: u32, expone
   expect proposal.is_at_limit()
     or (limit > 1e6 and proposal.kick.abs().is_near(limit, limit * 1e-14))
 }
+
+fn stepping(step: Str, limit: F64?) -> Kicker {
+  size = supply.read_step(step) else panic("it's a bad step")
+  Kicker { name: "K", now: 0.0, limit, step: Frozen.of(size) }
+}
+
+// These are small, and a step and a limit are in quarters of a nanoradian, so that ties are common.
+type Nanoradians = Int where -40 <= it <= 40
+type StepQuarters = Int where 4 <= it <= 40
+type LimitQuarters = Int where 1 <= it <= 160
+
+// Tries every number of steps, outward from zero, and returns the best setting in nanoradians.
+fn model_setting(wanted: Nanoradians, step: StepQuarters, limit: LimitQuarters?) -> Int {
+  reach = limit.map(quarters => (quarters + 2) / 4) else Int.max_value()
+  target = 4 * min(wanted.abs(), reach)
+  var best = 0
+  for count in 1..=50 {
+    angle = count * step
+    if (angle + 2) / 4 <= reach and (angle - target).abs() <= (best - target).abs() { best = angle }
+  }
+
+  wanted.sign() * ((best + 2) / 4)
+}
+
+test "a kicker gets the nearest whole step that it can take, in any unit" (
+  wanted: Nanoradians,
+  step: StepQuarters,
+  limit: LimitQuarters?,
+) {
+  set_time_limit(120s)
+  kicker = stepping(
+    "{step * 25}{each("e-11rad", "e-8mrad", "e-5urad")}",
+    limit.map(quarters => F64(quarters) / 4e9),
+  )
+  seventh_place = each(-0.4, 0.4)  // This is rounded away first, so it never decides a tie.
+  expect kicker.propose((F64(wanted) + seventh_place) / 1e6)?.printed
+    == six_places(F64(model_setting(wanted, step, limit)) / 1e6)
+}
+
+test "a whole step never passes the limit, and is at it only if they round alike" {
+  (step, limit, wanted, printed, is_at_limit) = each(
+    ("0.6mrad", "1mrad", 5.0, "0.600000", false),
+    ("0.4mrad", "1mrad", -1.0, "-0.800000", false),
+    ("0.1mrad", "0.3mrad", 0.26, "0.300000", true),
+    ("0.01deg", "0.05deg", -5.0, "-0.872665", true),
+    ("0.5000002mrad", "1mrad", 5.0, "1.000000", true),
+    ("0.50000025mrad", "1mrad", 5.0, "0.500000", false),
+    ("1.5mrad", "1mrad", -5.0, "0.000000", false),
+  )
+  proposal = stepping(step, Quantity.angle.read(limit)).propose(wanted) else panic("it overflowed")
+  expect proposal.printed == printed and proposal.is_at_limit() == is_at_limit
+}
+
+test "every digit of a step counts, however large the setting" {
+  (step, wanted, printed) = each(
+    ("0.1mrad", 0.15, "0.200000"),
+    ("0.10000000000000000000001mrad", 0.15, "0.100000"),
+    ("0.3mrad", -1e20, "-99999999999999999999.900000"),
+    ("180deg", 3141592653589793.0, "3141592653589793.238463"),
+    ("1e308rad", 1e300, "0.000000"),
+  )
+  expect stepping(step, none).propose(wanted)?.printed == printed
+}
+
+test "a setting can overflow before or after it's put on a step" {
+  expect stepping("2e305rad", none).propose(each(F64.infinity(), -1.5e308)) is none
+}
+
+test "a step of any size stops within a limit of any size" (digits: [u16; 2], exponents: [i8; 2]) {
+  limit = F64.from_decimal(Int(digits[0]) + 1, Int(exponents[0]))
+  step = F64.from_decimal(Int(digits[1]) + 1, Int(exponents[1]).abs() - 9)
+  proposal = stepping("{step}rad", limit).propose(each(1e300, -1e300)) else panic("it overflowed")
+  expect is_within(proposal.kick, limit)
+  expect proposal.kick.abs() + step >= limit * (1.0 - 1e-14) - 1e-9
+}

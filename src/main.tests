@@ -487,6 +487,112 @@ test "a step never changes a prediction" with scenarios {
   })
 }
 
+test "a kicker is put on a whole step, and no other makes up the difference" with scenarios {
+  line = line_with("kick=0mrad step=0.05mrad")
+  expected = """
+    kicker  now (mrad)  new (mrad)
+    H1        0.000000   -0.650000
+    H2        0.000000    0.666666
+
+    monitor  now (mm)  want (mm)  after (mm)
+    M[1]     2.000000   0.000000    0.050000
+    M[2]     2.000000   0.000000    0.099998
+
+    rms miss: 2.000000 mm now, 0.079056 mm after
+    """
+  with_tool(() => {
+    expect steer(line, "M[1]\nM[2]\n", "--position 2mm") == prints(expected)
+  })
+}
+
+test "a step needn't have six places" with scenarios {
+  line = transfer_beam
+    .replace("kicker H1", "kicker H1 step=0.01mrad")
+    .replace("kicker H2", "kicker H2 step=0.9765625urad")
+  expected = """
+    kicker  now (mrad)  new (mrad)
+    H1        0.000000   -0.770000
+    H2        0.000000    0.472656
+
+    monitor   now (mm)  want (mm)  after (mm)
+    BPM[1]    3.300000   0.000000    0.003118
+    BPM[2]   -1.700000   0.000000    0.012139
+    BPM[3]   -0.200000   0.000000   -0.010967
+
+    rms miss: 2.146315 mm now, 0.009615 mm after
+    """
+  with_tool(() => { expect steer(line, measured_goals) == prints(expected) })
+}
+
+test "a tie between two steps goes away from zero, in any unit" with scenarios {
+  line = """
+    drift D length=10m
+    adjustable kicker A length=0m kick=0mrad step=0.1mrad
+    adjustable kicker B step=100urad length=0m kick=0mrad
+    adjustable kicker C length=0m kick=0mrad step=0.0001rad
+    monitor M
+    beamline L (A D M B D M C D M)
+    """
+  expected = """
+    kicker  now (mrad)  new (mrad)
+    A         0.000000    0.200000
+    B         0.000000   -0.500000
+    C         0.000000    0.000000
+
+    monitor  now (mm)  want (mm)  after (mm)
+    M[1]     0.000000   1.500000    2.000000
+    M[2]     0.000000  -1.500000   -1.000000
+    M[3]     0.000000  -4.900000   -4.000000
+
+    rms miss: 3.082748 mm now, 0.660808 mm after
+    """
+  with_tool(() => {
+    expect steer(line, "M[1] want=1.5mm\nM[2] want=-1.5mm\nM[3] want=-4.9mm\n") == prints(expected)
+  })
+}
+
+test "steps count from 0, and move every free kicker but no held one" with scenarios {
+  line = """
+    drift D length=1m
+    adjustable kicker H length=0m kick=0.13mrad step=0.1mrad
+    adjustable kicker A length=0m kick=0mrad step=0.01deg
+    adjustable kicker Z length=0m kick=0.27mrad step=0.1mrad
+    monitor M
+    beamline L (H D 2*(A D) M Z D)
+    """
+  expected = """
+    kicker  now (mrad)  new (mrad)
+    A         0.100000   -0.523599
+    Z         0.270000    0.300000
+
+    monitor  now (mm)  want (mm)  after (mm)
+    M        2.000000   0.000000    0.129203
+
+    rms miss: 2.000000 mm now, 0.129203 mm after
+    """
+  with_tool(() => {
+    expect steer(line, "M seen=2mm\n", "--hold H --set A=0.1mrad") == prints(expected)
+  })
+}
+
+test "steer stops at the last step within a limit, which predict accepts" with scenarios {
+  line = line_with("kick=0mrad limit=1mrad step=0.6mrad")
+  expected = """
+    kicker  now (mrad)  new (mrad)
+    H1        0.000000   -0.600000
+    H2        0.000000    0.000000
+
+    monitor  now (mm)  want (mm)  after (mm)
+    M[1]     5.000000   0.000000    3.200000
+
+    rms miss: 5.000000 mm now, 3.200000 mm after
+    """
+  with_tool(() => {
+    expect steer(line, "M[1]\n", "--position 5mm") == prints(expected)
+    expect run_command("predict line.beam --set H1=-0.600000mrad").exit_code == 0
+  })
+}
+
 const readme: Str = embed "../README.md"
 const transfer_beam: Str = embed "../examples/transfer.beam"
 const measured_goals: Str = embed "../examples/measured.goals"

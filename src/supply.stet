@@ -41,6 +41,26 @@ fn nanoradians_in(unit: Str) -> (Integer, Integer)? {
   }
 }
 
+// Returns the whole number of steps that's nearest to a setting. A tie goes away from zero.
+pub fn StepSize.nearest_count(self, nanoradians: Integer) -> Integer {
+  nanoradians.mul(@denominator).div_rounded(@numerator, :half_up) else panic("a step isn't 0")
+}
+
+// Returns the angle of that many steps, to the nearest nanoradian.
+pub fn StepSize.times(self, count: Integer) -> Integer {
+  count.mul(@numerator).div_rounded(@denominator, :half_up) else panic("a denominator isn't 0")
+}
+
+// Reads a finite number of mrad that was printed to six places.
+pub fn nanoradians_of(printed: Str) -> Integer { integer(printed.replace(".", "")) }
+
+// Prints an angle in mrad, to six places.
+pub fn milliradians_text(nanoradians: Integer) -> Text {
+  sign = if nanoradians.negative { "-" } else { "" }
+  digits = nanoradians.magnitude.decimal().pad_start(7, '0')
+  "{sign}{digits[..digits.size - 6]}.{digits[digits.size - 6..]}"
+}
+
 fn power_of_ten(exponent: Size) -> Integer { Integer.from_int(10).pow(exponent) }
 
 fn integer(digits: Str) -> Integer {
