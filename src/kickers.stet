@@ -87,6 +87,7 @@ pub type Proposal {
 }
   claim identical(read_milliradians(@printed), some(@kick))
   claim is_within(@kick, @kicker.limit)
+  claim if @kicker.step is some(step) { step.can_give(@printed) }
 
 fn read_milliradians(number: Str) -> F64? { Quantity.angle.read("{number}mrad") }
 
@@ -113,6 +114,10 @@ fn Kicker.to_six_places(self, milliradians: F64) -> Text? {
 
 // Moves a printed setting that's within the limit to the nearest whole step that's within it too.
 fn to_whole_steps(setting: Str, step: StepSize, limit: F64?) -> Text? {
+  claim if result is some(printed) {
+    step.can_give(printed) and read_milliradians(printed) is some(kick) and is_within(kick, limit)
+  }
+
   var count = step.nearest_count(supply.nanoradians_of(setting))
   loop {
     printed = supply.milliradians_text(step.times(count))

@@ -6,6 +6,7 @@ import ./units { Quantity }
 
 // A step is `numerator / denominator` nanoradians. `radians` is only for showing it.
 pub type StepSize { pub readonly radians: F64, numerator: Integer, denominator: Integer }
+  claim 0 < @denominator.value() <= @numerator.value()
 
 // These are enough to get the sixth place right in any setting that fits in a float.
 const pi_digits =
@@ -41,13 +42,39 @@ fn nanoradians_in(unit: Str) -> (Integer, Integer)? {
   }
 }
 
+// How far `count` steps are from an angle, in nanoradians times the denominator.
+spec fn StepSize.distance(self, count: Int, nanoradians: Int) -> Int {
+  difference = count * @numerator.value() - nanoradians * @denominator.value()
+  max(difference, -difference)
+}
+
+// The text is that of an angle within half a nanoradian of a whole number of steps.
+pub spec fn StepSize.can_give(self, printed: Str) -> Bool {
+  any count: Integer, angle: Integer {
+    printed == milliradians_text(angle)
+      and 2 * @distance(count.value(), angle.value()) <= @denominator.value()
+  }
+}
+
 // Returns the whole number of steps that's nearest to a setting. A tie goes away from zero.
 pub fn StepSize.nearest_count(self, nanoradians: Integer) -> Integer {
+  claim every other: Int {
+    @distance(result.value(), nanoradians.value()) < @distance(other, nanoradians.value())
+      or (@distance(result.value(), nanoradians.value()) == @distance(other, nanoradians.value())
+        and max(other, -other) <= result.magnitude.value())
+  }
+
+  // Rounding never moves a setting by more than half a step, or turns a kick around.
+  claim 2 * @distance(result.value(), nanoradians.value()) <= @numerator.value()
+  claim result.value() == 0 or result.sign() == nanoradians.sign()
+
   nanoradians.mul(@denominator).div_rounded(@numerator, :half_up) else panic("a step isn't 0")
 }
 
 // Returns the angle of that many steps, to the nearest nanoradian.
 pub fn StepSize.times(self, count: Integer) -> Integer {
+  claim 2 * @distance(count.value(), result.value()) <= @denominator.value()
+
   count.mul(@numerator).div_rounded(@denominator, :half_up) else panic("a denominator isn't 0")
 }
 
