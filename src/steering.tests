@@ -109,7 +109,16 @@ fn Model.best(self) -> List<F64> {
   best
 }
 
-fn beamline_text(parts: [Part], dials: [Dial; 3]) -> Text {
+// Returns the least distance from a setting to a whole number of steps that's within the limit.
+fn distance_to_step(setting: F64, step: F64, limit: F64?) -> F64 {
+  below = (setting / step).floor()
+  reachable =
+    [below * step, (below + 1.0) * step].filter(kick => kick.abs() <= (limit else F64.infinity()))
+  reachable.map(kick => (kick - setting).abs()).min_by(distance => distance)
+    else panic("the setting is beyond its limit")
+}
+
+fn beamline_text(parts: [Part], dials: [Dial; 3], step_sizes: [F64?]) -> Text {
   var text = """
     drift gap length=1m kicker bump length=0m kick=0.3mrad monitor screen
     adjustable kicker held length=0m kick=0mrad adjustable lens focus power=3
@@ -117,6 +126,7 @@ fn beamline_text(parts: [Part], dials: [Dial; 3]) -> Text {
   for i, dial in dials {
     text.add("\nadjustable kicker {names[i]} length={200 * i}mm kick=0mrad")
     if dial.limit() is some(limit) { text.add(" limit={limit}mrad") }
+    if step_sizes[i] is some(step) { text.add(" step={step}mrad") }
   }
 
   "{text} beamline x ({parts.map(part => part.name).join(" ")})"
@@ -128,10 +138,11 @@ fn check_steering(
   earlier: [Wish?; 3],
   last: Wish,
   penalty: Penalty,
+  step_sizes: List<F64?> = [none, none, none],
 ) {
   var line: List<Part> = [:held, :h1, :gap, :screen, :h2, :h3]
   line += parts + [:screen]
-  program = compiler.compile(parser.parse(beamline_text(line, dials)))
+  program = compiler.compile(parser.parse(beamline_text(line, dials, step_sizes)))
   var wishes = List.filled_by(parts.count(part => part is :screen) + 1, i => earlier[i % 3])
   wishes.push(last)
   var text = ""
@@ -149,7 +160,17 @@ fn check_steering(
   expect plan.proposals.map(proposal => proposal.kicker.name) == names
   printed = plan.proposals.filter_map(proposal => proposal.printed.to_float())
   best = model.best()
-  for i in 0..3 { expect printed[i].is_near(best[i], 6e-7) }
+  for i in 0..3 {
+    if step_sizes[i] is some(step) {
+      expect printed[i] == (printed[i] / step).round() * step
+      least = distance_to_step(best[i], step, dials[i].limit())
+
+      // Rounding to six places first can make a tie of two distances that are 1e-6 apart.
+      expect (printed[i] - best[i]).abs().is_near(least, 1.2e-6)
+    } else {
+      expect printed[i].is_near(best[i], 6e-7)
+    }
+  }
 
   misses = model.misses(printed.map(kick => Wide(kick)))
   expect plan.outcomes.size == misses.size
@@ -167,6 +188,20 @@ test "steering finds the best settings within the limits, and says what they'll 
 ) {
   set_time_limit(120s)
   check_steering(parts, dials, earlier, last, if is_cautious { 2.0 } else { 0.001 })
+}
+
+test "each best setting is put on a whole step by itself, and the positions follow" (
+  parts: Parts,
+  dials: [Dial; 3],
+  earlier: [Wish?; 3],
+  last: Wish,
+  sizes: [Positive?; 3],
+) {
+  set_time_limit(120s)
+
+  // Floats hold these exactly.
+  step_sizes = sizes.map(size => size.map(count => F64(count) * 0.375))
+  check_steering(parts, dials, earlier, last, 0.001, step_sizes)
 }
 
 test "goals that conflict at one place leave the sixth place right, which floats wouldn't" {

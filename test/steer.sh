@@ -3,11 +3,12 @@
 set -eu
 
 # Writes a ring of $1 turns. Each of its 300 cells has a kicker with a limit of $2, and the items $3.
+# The kickers also get any parameters in $4.
 write_ring() {
-  awk -v turns="$1" -v limit="$2" -v items="$3" 'BEGIN {
+  awk -v turns="$1" -v limit="$2" -v items="$3" -v more="${4-}" 'BEGIN {
     print "drift D length=1.3m quad QF length=0.5m k=0.6 quad QD length=0.5m k=-0.6 monitor M"
     for (i = 1; i <= 300; i++) {
-      print "adjustable kicker K" i " length=0.1m kick=0mrad limit=" limit
+      print "adjustable kicker K" i " length=0.1m kick=0mrad limit=" limit, more
       cells = cells " K" i " " items
     }
     print "beamline ring (" turns "*(" cells "))"
@@ -33,6 +34,12 @@ check_steering 100
 
 write_ring 4 0.1mrad 'QF D QD D M'
 check_steering 100
+
+# The nearest step to this limit is beyond it, so the kickers that run out have to stop short.
+write_ring 4 0.1mrad 'QF D QD D M' step=15urad
+check_steering 0
+awk '/^K/ { sub(/[.]/, "", $3); if ($3 % 15000 != 0) exit 1 }' out
+test "$(grep -c '^K.*0[.]090000$' out)" -ge 100
 
 # This has 900,000 steps, which mustn't be run again for each kicker.
 write_ring 1000 0.1mrad 'QF D QD D M'
