@@ -92,6 +92,15 @@ miss in mm)² for each goal, and (P × change in mrad)² for each free kicker. P
 is at least 0.001 and is that by default. The last one given counts. Raise it to stop kickers
 fighting over noise. An overflow, even at a monitor with no goal, refuses the whole answer.
 
+If a kicker's power supply moves in steps, give it a `step`, such as `step=0.01mrad`. `steer` first
+finds the settings as above, to six places. Then each free kicker with a step gets the nearest
+setting within its limit that's a whole number of steps, even if steering would have left it alone.
+So with that step, H1 above would get -0.770000, and "after" and its rms would come from that.
+- Steps count from 0, either way, and not from the setting now. A tie goes away from zero.
+- Each kicker is rounded by itself, and no other makes up the difference, so the sum may no longer
+  be the least.
+- A kicker that stops at its last step, short of its limit, isn't named in `at limit:`.
+
 With 300 kickers and 1,000 goals it took under a second, however many were at their limits. On lines
 of 20,000,000 elements it took up to 5 s and 3.6 GB.
 
@@ -124,7 +133,7 @@ This is examples/transfer.beam:
 | `drift` | `length` | Empty space |
 | `quad` | `length`, `k` in 1/m² | A thick quadrupole, which focuses if `k` is positive |
 | `lens` | `power` in 1/m | A thin lens, with a focal length of 1/`power` |
-| `kicker` | `length`, `kick`, optional `limit` | A steering magnet, which adds the angle `kick` at its middle |
+| `kicker` | `length`, `kick`, optional `limit` and `step` | A steering magnet, which adds the angle `kick` at its middle |
 | `bend` | `length`, `angle`, optional `edge` | A dipole. `edge` turns both faces: 0 is a sector magnet, and half of `angle` a rectangular one |
 | `matrix` | `length`, `r11`, `r12`, `r21`, `r22` | Any other element, by its whole matrix in meters and radians |
 | `monitor` | optional `at` | Goes in a line by name, or with `at`, at that distance from the beamline's start |
@@ -138,6 +147,11 @@ This is examples/transfer.beam:
   A kick and its limit are both rounded to 0.000001 mrad, and may then be equal. A `kick` beyond it
   is a mistake in the file, even if the beamline doesn't use that kicker, and a `--set` beyond it is
   refused.
+- Only an adjustable kicker can have a `step`, the angle that its power supply moves by. It's taken
+  as it's written, and isn't rounded. It must be at least 0.000001 mrad, in any unit, even if the
+  beamline doesn't use that kicker. It only changes what `steer` proposes: a `kick` or a `--set`
+  needn't be a whole number of steps, and is used as it's given. `compile` ends the kicker's row
+  with it, as in `, step=0.0001rad`.
 - A bend's `edge` must be less than 90 degrees either way, in any unit, even if the beamline doesn't
   use that bend. So a rectangular magnet turns by less than 180 degrees. `angle` itself has no bound.
 - An item is a name that's defined above, a group `(A B)`, a repeat `3*A` or a reversal `-A`.
@@ -198,9 +212,14 @@ fit in memory.
 - Once the monitors are placed and the settings read, the only refusal is for a map or a reading
   that overflows. One such reading refuses the whole prediction.
 - If steering isn't refused, the free kickers are just the adjustable kickers that aren't held, once
-  each, with their own limits and settings. Their order, and when it's refused, are only tested.
+  each, with their own limits, steps and settings. Their order, and when it's refused, are only
+  tested.
 - An answer has a new setting for each free kicker and for nothing else, and the predictions behind
   it leave every other magnet as it is.
+- A new setting for a kicker with a step is within 0.0000005 mrad of a whole number of its steps.
+  Reading the step, and writing the setting's digits, are only tested.
+- Rounding to steps finds the nearest whole number of them, and a tie goes away from zero. That
+  `steer` proposes that number, or one fewer if that would pass the limit, is only tested.
 
 ## What's only tested
 
@@ -214,7 +233,9 @@ fit in memory.
 - That `steer` finds the least sum, and the positions that it gives. It's compared with a model that
   tries every way to put three kickers at their limits. It computes with about 32 digits, since
   large weights magnify rounding, but no limit on that rounding is proved.
-- That `predict` accepts the settings for 300 kickers, and agrees on where they put the beam.
+- That `predict` accepts the settings for 300 kickers, with and without steps, and agrees on where
+  they put the beam.
+- That a `step` is refused just when it's bad, and never changes what `predict` prints.
 - That twenty million elements, or sections nested a million deep, neither crash nor stall the tool.
 
 ## What's checked at run time
