@@ -179,47 +179,61 @@ more. With names of one or two characters, the peaks were:
 
 ## What's proved
 
-Apart from the first, the proofs start at the parsed file and the list of settings. They stop before
-anything is printed, and cover every beamline, in the runs that finish: none says that a line will
-fit in memory.
-- No beamline of more than 20,000,000 elements gets past the parser or is expanded, and the check of
-  its count passes every other. That the parser has no other limit on the count is only tested.
-- Expansion gives the elements in the order that the sections describe, through any nesting,
-  repeating and reversing. A section is refused as too large just when it has 2^63 micrometers or
-  more, or more than 2^48 elements.
-- Their lengths add up exactly to the line's, also after placing monitors and after combining.
+These rules hold for every beamline, in every run that finishes. None says how long a run takes, or
+that it fits in memory. Reading the text of files, options and numbers, and printing the answers,
+are only tested.
+
+**Expanding a line**
+- No beamline of more than 20,000,000 elements is accepted or expanded, and that check refuses no
+  other. That nothing else in the parser limits the count is only tested.
+- The elements come in the order that the sections describe, through any nesting, repeating and
+  reversing.
+- A section is refused as too large just when it has 2^63 micrometers or more, or more than 2^48
+  elements.
+- The elements' lengths add up exactly to the line's, also after placing monitors and combining.
+
+**Placing monitors**
 - Each monitor is placed exactly where it was asked for, and no magnet or other monitor is moved,
-  cut or lost. Placing is refused only inside a magnet or past the end.
+  cut or lost. Placing is refused only inside a magnet or a `matrix`, or past the end.
 - A drift is split only where a monitor is asked for, and its pieces keep its name.
 - At one distance, the line's own elements of no length keep their order, and the monitors with `at`
-  follow in the order that the parser lists them. That it lists them as the file does is only tested.
-- The program's steps cover every element once, in order. Each monitor and each adjustable magnet
-  has a step to itself, and no two maps are neighbors.
-- Each map combines its elements' matrices in beam order. Multiplying two matrices is only tested.
+  come after them. That those monitors keep the file's order is only tested.
+
+**Combining**
+- The program covers every element once, in order. Each monitor and each adjustable magnet has a row
+  to itself, and no two maps are neighbors.
+- Each map takes in its elements' matrices in beam order. Multiplying two matrices, including which
+  goes on the left, is only tested.
+
+**Settings**
 - Every setting goes to the magnet that it names, and to no other: as an angle for a kicker, and as
-  a plain number for a quad or a lens. Settings are refused just when one names no adjustable
-  magnet of the line, repeats a name, can't be read or is beyond its limit. Reading a number and its
-  unit is only tested.
-- For angles of up to 1,000 rad, comparing after rounding never refuses a kick that's within its
-  limit, and never passes one that's more than 0.0000011 mrad beyond it. The exact rounding is only
-  tested.
-- An adjustable magnet acts by the formula for a fixed one of its kind and length, at its setting,
-  or at its nominal strength if it has none. The formulas, and that the parser gives them to fixed
-  magnets, are only tested.
+  a plain number for a quad or a lens.
+- Settings are refused just when one names no adjustable magnet of the line, repeats a name, can't
+  be read or is beyond its limit.
+- The check of a limit passes every kick that's within it, and none that's more than 0.0000011 mrad
+  beyond it, for angles of up to 1,000 rad. What happens in between is only tested.
+
+**Predicting**
+- An adjustable magnet acts at its setting, or at the file's strength if it has none. Its formula,
+  and that a fixed magnet gets the same one, are only tested.
 - A prediction has one reading for each monitor, with its name and distance. It's made by running
-  just the steps before that monitor, in order, so a setting downstream can't change it. Applying
-  one matrix to the beam is only tested.
-- Once the monitors are placed and the settings read, the only refusal is for a map or a reading
-  that overflows. One such reading refuses the whole prediction.
-- If steering isn't refused, the free kickers are just the adjustable kickers that aren't held, once
-  each, with their own limits, steps and settings. Their order, and when it's refused, are only
-  tested.
-- An answer has a new setting for each free kicker and for nothing else, and the predictions behind
-  it leave every other magnet as it is.
-- A new setting for a kicker with a step is within 0.0000005 mrad of a whole number of its steps.
-  Reading the step, and writing the setting's digits, are only tested.
+  just the program's rows before that monitor, in order, so a setting downstream can't change it.
+  Applying one matrix to the beam is only tested.
+- Once the monitors are placed and the settings read, `predict` refuses only if a map or a reading
+  overflows. One such reading refuses the whole prediction.
+
+**Steering**
+
+It isn't proved that `steer` gives an answer, that its settings are the best or even help, or that
+its positions and rms are right. When it does answer:
+- The free kickers are just the adjustable kickers that aren't held, once each, with their own
+  limits, steps and settings. Their order is only tested.
+- There's a new setting for each free kicker, and for nothing else.
+- The predictions for "now" and "after" leave every other magnet as it is. That the search for the
+  new settings does so too is only tested.
+- A new setting for a kicker with a `step` is within 0.0000005 mrad of a whole number of its steps.
 - Rounding to steps finds the nearest whole number of them, and a tie goes away from zero. That
-  `steer` proposes that number, or one fewer if that would pass the limit, is only tested.
+  `steer` proposes that number, or the next toward zero if it would pass the limit, is only tested.
 
 ## What's only tested
 
