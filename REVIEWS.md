@@ -77,3 +77,82 @@ gives no warning.
 
 A line that magnifies the beam and shrinks it again lost about as many digits as README.md says. The
 owner has already settled that.
+
+## 2027-01-08, second review, at 8475e2c
+
+One more bug was found, again in `steer`, and none in `expand`, `compile` or `predict`. The code is
+the same as at the review above, so its bugs and questions are still open. The numbers go on from it.
+
+### What was tried
+- About 6,000 random files through `expand`, `compile` and `predict`, with every kind of element, all
+  the units, keywords as names, mixed line ends, and monitors with `at` on a boundary or 1 um from it.
+  Every row, map and reading agreed with a separate 50-digit model, as did the 2,168 refusals.
+- 60,000 runs on damaged beamlines and goals, with extreme numbers, control characters and invalid
+  UTF-8. None panicked, stalled, printed NaN or printed part of an answer.
+- Mistyped, misplaced and negative options, swapped files, and closed input and output.
+- A million monitors with `at`, 50,000 `--set`s or `--hold`s, nesting at its limit, and 4.9 GB of
+  output. A stable line of nearly 20,000,000 elements was predicted right to all six places.
+- `steer` on 120 lines of 60 to 300 kickers, with bends, thick quads, several turns, mirrored halves
+  and weights of up to 1,000, checked against a 70-digit model. See bug 3.
+- `steer` with a kicker that's imaged onto its monitor, and with two kickers that cancel. See bug 3.
+- `steer` on nearly 20,000,000 elements, where half were a `matrix` that shrinks the beam. It took
+  23 s, and README.md's slowest is 5 s. No real line is likely to meet that, so it isn't counted.
+
+### Bug 3: `steer` moves a kicker that can't help, as far as its limit
+With `M seen=5mm weight=20000` as GOALS:
+
+    adjustable kicker H length=0m kick=0mrad limit=2mrad
+    drift A length=6m  lens F power=0.3  drift B length=7.5m  monitor M
+    beamline L (H A F B M)
+
+**Right:** H stays at 0, whatever the weight. The lens images H onto M, since 6 + 7.5 - 0.3 × 6 × 7.5
+is 0. So no kick moves the beam at M, and any change only adds to the penalty. `predict` agrees: it
+gives 0.000000 mm for H at -2, 0 and 2 mrad.
+
+**Seen,** each time with exit 0, no warning, and 5.000000 mm both now and after:
+
+| `weight` | New setting of H (mrad) |
+|-:|-|
+| 1 | 0.000000, which is right |
+| 100 | -0.000089 |
+| 1000 | -0.008882 |
+| 10000 | -0.888178 |
+| 20000 | -2.000000, and `at limit: H` |
+| 100000, with no `limit` | -88.817842 |
+
+An operator who applies -2 mrad gains nothing, and sends the beam on from M at an angle of 1.6 mrad.
+A monitor with no goal also changes the answer: with a weight of 10000, adding `monitor S at=3m`
+gives -0.444089, and `monitor S at=4m` gives 0. Of 53 such lines with round lengths and powers, 30
+drove H to its limit with a weight of 100000.
+
+Kickers that do help go wrong too. These two are half an oscillation apart, so equal kicks cancel:
+
+    adjustable kicker H1 length=0m kick=0mrad limit=2mrad
+    adjustable kicker H2 length=0m kick=0mrad limit=2mrad
+    drift A length=1.3m  drift B length=3.7m  lens F power=0.2  lens G power=-0.2  monitor M
+    line cell (B F A B G A)
+    beamline L (H1 3*cell H2 cell M cell M)
+
+Take the goals `M[1] seen=3mm` and `M[2] seen=-1mm`, with equal weights. Both readings move by
+6.638 mm for each mrad of H1 - H2, so the right settings are 0.075324 and -0.075324. It prints those
+with weights of 1, but 0.186346 and 0.035698 with 10000, and 2.000000 and 1.849352 with 100000.
+
+Of the 120 large random lines, five had a setting that was off by more than 0.000001 mrad, and the
+worst by 0.002 mrad.
+
+In the two examples the sum is still the least "up to rounding", and README.md says that no limit on
+rounding is proved. It's counted as a bug because the steering ticket (242aa55) says that there's one
+best answer, and the settings, which are what an operator applies, miss it by as much as a kicker's
+limit. It also bears on question 4 above: settings are visibly wrong long before a weight of 1e12.
+
+### For the owner to decide
+These follow the written rules. Each exits with 0 and gives no warning.
+
+5. **Should GOALS that ends in the middle of a line be refused?** Without its last two bytes,
+   examples/measured.goals ends in `seen=-0.2m`, which is valid, and 1,000 times too large. Both
+   kickers are sent to their limits of 2 mrad. The "now" column does show -200 mm.
+6. **Should `steer` show which positions were measured?** Leave `seen=3.3mm` out of
+   examples/measured.goals, as for a monitor that's broken. Its row then looks like a measured
+   0.000000 mm, and H1 gets 0.062696 mrad in place of -0.770708.
+7. **Should a quad of no length be refused, as a bend of no length is?** `adjustable quad Q length=0m
+   k=0.2`, written for a thin `lens`, is accepted and can be set, but never does anything.
