@@ -593,6 +593,53 @@ test "steer stops at the last step within a limit, which predict accepts" with s
   })
 }
 
+test "a kicker that's imaged onto its monitor stays where it is" with scenarios {
+  line = """
+    adjustable kicker H length=0m kick=0mrad limit=2mrad
+    drift A length=6m  lens F power=0.3  drift B length=7.5m  monitor M
+    beamline L (H A F B M)
+    """
+  expected = """
+    kicker  now (mrad)  new (mrad)
+    H         0.000000    0.000000
+
+    monitor  now (mm)  want (mm)  after (mm)
+    M        5.000000   0.000000    5.000000
+
+    rms miss: 5.000000 mm now, 5.000000 mm after
+    """
+  with_tool(() => {
+    expect steer(line, "M seen=5mm weight={each(1, 1000, 20000, 1000000)}\n") == prints(expected)
+  })
+}
+
+const half_apart = """
+  adjustable kicker H1 length=0m kick=0mrad limit=2mrad
+  adjustable kicker H2 length=0m kick=0mrad limit=2mrad
+  drift A length=1.3m  drift B length=3.7m  lens F power=0.2  lens G power=-0.2  monitor M
+  line cell (B F A B G A)
+  beamline L (H1 3*cell H2 cell M cell M)
+  """
+
+test "kickers whose equal kicks cancel share the work" with scenarios {
+  weight = each("1", "100000", "1000000", "1e6")
+  expected = """
+    kicker  now (mrad)  new (mrad)
+    H1        0.000000    0.075324
+    H2        0.000000   -0.075324
+
+    monitor   now (mm)  want (mm)  after (mm)
+    M[1]      3.000000   0.000000    1.999999
+    M[2]     -1.000000   0.000000   -2.000001
+
+    rms miss: 2.236068 mm now, 2.000000 mm after
+    """
+  with_tool(() => {
+    expect steer(half_apart, "M[1] seen=3mm weight={weight}\nM[2] seen=-1mm weight={weight}\n")
+      == prints(expected)
+  })
+}
+
 const readme: Str = embed "../README.md"
 const transfer_beam: Str = embed "../examples/transfer.beam"
 const measured_goals: Str = embed "../examples/measured.goals"
