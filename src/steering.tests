@@ -3,13 +3,15 @@
 import ./compiler
 import ./parser
 
-type Part = gap | h1 | h2 | h3 | held | focus | bump | screen
+// The last three are each half an oscillation, which negates the beam's position and angle.
+type Part = gap | h1 | h2 | h3 | held | focus | bump | screen | cells | arc | mirror
 type Parts = List<Part> where it.size <= 10
 type Small = Int where -3 <= it <= 3
 type Positive = Int where 1 <= it <= 3
+type Weight = Int where 1 <= it <= 1_000_000
 
 // These are in mm and mrad. A kicker's limit is `spare` quarters of a mrad beyond its setting.
-data Wish { seen: Small?, want: Small, weight: Positive }
+data Wish { seen: Small?, want: Small, weight: Weight }
 data Dial { now: Small, spare: Positive? }
 
 fn Dial.limit(self) -> F64? { F64(@now.abs()) + F64(try @spare) / 4.0 }
@@ -24,20 +26,25 @@ fn Model.now(self) -> List<Wide> { @dials.map(dial => Wide(F64(dial.now))) }
 fn Model.predict(self, kicks: [Wide]) -> List<Wide> {
   var position = Wide(2.0), angle = Wide(-1.0), readings = List<Wide>()
   for part in @line {
-    (length, kick) = match part {
-      :gap => (1.0, Wide(0.0))
+    if part is :cells | :arc | :mirror {
+      (position, angle) = (position.times(Wide(-1.0)), angle.times(Wide(-1.0)))
+    }
+
+    (millimeters, kick) = match part {
+      :gap => (1000.0, Wide(0.0))
       :h1 => (0.0, kicks[0])
-      :h2 => (0.2, kicks[1])
-      :h3 => (0.4, kicks[2])
+      :h2 => (200.0, kicks[1])
+      :h3 => (400.0, kicks[2])
       :held => (0.0, Wide(0.4))
       :focus => (0.0, position.times(Wide(-0.25)))
       :bump => (0.0, Wide(0.3))
-      :screen => (0.0, Wide(0.0))
+      :screen | :cells | :arc | :mirror => (0.0, Wide(0.0))
     }
 
-    position = position.plus(angle.times(Wide(length / 2.0)))
+    half_length = Wide(millimeters).over(Wide(2000.0))
+    position = position.plus(angle.times(half_length))
     angle = angle.plus(kick)
-    position = position.plus(angle.times(Wide(length / 2.0)))
+    position = position.plus(angle.times(half_length))
     if part is :screen { readings.push(position) }
   }
 
@@ -118,11 +125,20 @@ fn distance_to_step(setting: F64, step: F64, limit: F64?) -> F64 {
     else panic("the setting is beyond its limit")
 }
 
+const definitions = """
+  drift gap length=1m kicker bump length=0m kick=0.3mrad monitor screen
+  adjustable kicker held length=0m kick=0mrad adjustable lens focus power=3
+  drift A length=1.3m drift B length=3.7m adjustable lens F power=0.2 lens G power=-0.2
+  line cells (3*(B F A B G A))
+  bend short length=0.333m angle=33.3deg bend long length=1.467m angle=146.7deg
+  line arc (short long)
+  quad Q length=0.3m k=1.7 adjustable quad thrice length=0.9m k=1.7
+  matrix X length=0m r11=0.1 r12=0 r21=0 r22=-0.1 matrix Y length=0m r11=-10 r12=0 r21=0 r22=10
+  line mirror (3*Q X thrice Y)
+  """
+
 fn beamline_text(parts: [Part], dials: [Dial; 3], step_sizes: [F64?]) -> Text {
-  var text = """
-    drift gap length=1m kicker bump length=0m kick=0.3mrad monitor screen
-    adjustable kicker held length=0m kick=0mrad adjustable lens focus power=3
-    """
+  var text: Text = definitions
   for i, dial in dials {
     text.add("\nadjustable kicker {names[i]} length={200 * i}mm kick=0mrad")
     if dial.limit() is some(limit) { text.add(" limit={limit}mrad") }
@@ -213,4 +229,37 @@ test "goals that conflict at one place leave the sixth place right, which floats
     Wish { seen: none, want: 2, weight: 2 },
     0.001,
   )
+}
+
+test "kickers or goals that are half an oscillation apart get the best settings at any weight" (
+  dials: [Dial; 3],
+  wishes: [Wish; 2],
+) {
+  set_time_limit(120s)
+  half = each(Part.cells, :arc, :mirror)
+  parts: List<Part> = [half, :h2, half, :h3, :gap, :screen, half]
+  heavy = wishes.map(wish => Wish { ..wish, weight: 1_000_001 - wish.weight })
+  check_steering(parts, dials, [none, heavy[0], none], heavy[1], 0.001)
+}
+
+type Exponent = Int where -40 <= it <= 40
+
+test "a kicker that can't move the beam at any goal keeps its setting" (
+  now: Small,
+  seen: i32,
+  weight: Weight,
+  gain: Exponent,
+) {
+  // In each of these, the kicker is imaged onto the end, or its copies cancel each other.
+  items = each("h1 cells", "h1 arc", "h1 mirror", "h1 near image far", "h1 arc h1 gap")
+  program = compiler.compile(parser.parse("""
+    {definitions}
+    adjustable kicker h1 length=0m kick={now}mrad adjustable kicker h2 length=0m kick=0mrad
+    drift near length=3000m lens image power=0.0005 drift far length=6000m
+    matrix magnify length=0m r11=1e{gain} r12=0 r21=0 r22=1
+    beamline x (h2 gap {items} magnify screen cells screen)
+    """))
+  wanted = goals.parse("screen[1] seen={seen}mm weight={weight}\nscreen[2] seen=1mm", program)
+  plan = steer(program, Map(), Beam {}, kickers.free(program, Map(), []), wanted, 0.001)
+  expect plan.proposals[1].printed == "{now}.000000"
 }
