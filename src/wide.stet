@@ -6,6 +6,25 @@ pub type Wide { high: F64, low: F64 }
 
 pub fn Wide.new(value: F64) -> Wide { Wide { high: value, low: 0.0 } }
 
+pub const pi = Wide { high: 3.141592653589793, low: 1.2246467991473532e-16 }
+
+pub inline fn Wide.from_int(value: Int) -> Wide {
+  rest = value % 1024  // Without these ten bits, a float holds any Int.
+  corrected(F64(value - rest), F64(rest))
+}
+
+// Returns the shortest decimal that reads as this finite float. That's the number that it was read
+// from, if that had at most 15 digits.
+pub fn Wide.as_written(value: F64) -> Wide {
+  (digits, exponent) = value.decimal_digits() else panic("a number that was read is finite")
+  var number = Wide.from_int(digits)
+  for _ in 0..exponent.abs() {
+    number = if exponent > 0 { number.times(Wide(10.0)) } else { number.over(Wide(10.0)) }
+  }
+
+  number
+}
+
 // Returns the nearest float.
 pub fn Wide.float(self) -> F64 { @high }
 
@@ -16,9 +35,9 @@ pub inline fn Wide.plus(self, other: Wide) -> Wide {
   corrected(sum, lost + (@low + other.low))
 }
 
-pub inline fn Wide.minus(self, other: Wide) -> Wide {
-  @plus(Wide { high: -other.high, low: -other.low })
-}
+pub inline fn Wide.negated(self) -> Wide { Wide { high: -@high, low: -@low } }
+
+pub inline fn Wide.minus(self, other: Wide) -> Wide { @plus(other.negated()) }
 
 pub inline fn Wide.times(self, other: Wide) -> Wide {
   product = @high * other.high

@@ -26,3 +26,14 @@ test "an overflow isn't lost by dividing by it" {
   overflowed = each(large.plus(large), large.times(large), large.over(Wide(0.1)))
   expect Wide(1.0).over(overflowed).float().is_nan()
 }
+
+test "an Int is held exactly" (value: Int) { expect whole(Wide.from_int(value / 2)) == value / 2 }
+
+type Digits = Int where -999_999_999_999_999 <= it <= 999_999_999_999_999
+type Places = Int where 0 <= it <= 18
+
+test "a number of up to 15 digits is taken as it's written" (digits: Digits, places: Places) {
+  (number, scale) = (Wide.from_int(digits), Wide.from_int(10.pow(places)))
+  expect agree(Wide.as_written(F64.from_decimal(digits, -places)), number.over(scale))
+  expect agree(Wide.as_written(F64.from_decimal(digits, places)), number.times(scale))
+}
