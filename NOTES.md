@@ -28,6 +28,8 @@
     the six places printed.
 13. A step never changes what `predict` prints, and a file with no steps gets the same answers as
     it did before there were steps.
+14. A kicker that can't move the beam at any goal keeps its setting, apart from rounding to six
+    places and to its steps.
 
 ## Other rules
 - A monitor with `at=` goes after any elements of no length at the same distance, so it sees their
@@ -59,5 +61,7 @@
   large for a float in mrad, that's an overflow.
 - Lines of GOALS end as a beamline file's do, and only its first mistake is reported. GOALS that
   isn't UTF-8 is such a mistake (exit 2).
+- `steer` takes a strength or a bend's angle of up to 15 digits just as it's written. So two kickers
+  that only nearly cancel can be driven far by heavy goals, unless `--penalty` is raised.
 - Holding a kicker twice is the same as holding it once.
 - `steer` checks its own options' values first, then FILE, `--set`, the free kickers and GOALS.

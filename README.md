@@ -92,6 +92,9 @@ miss in mm)² for each goal, and (P × change in mrad)² for each free kicker. P
 is at least 0.001 and is that by default. The last one given counts. Raise it to stop kickers
 fighting over noise. An overflow, even at a monitor with no goal, refuses the whole answer.
 
+A kicker that can't move the beam at any goal keeps its setting, whatever the weights. One that moves
+it by less than 1e-12 mm per mrad at every goal counts as such a kicker.
+
 If a kicker's power supply moves in steps, give it a `step`, such as `step=0.01mrad`. `steer` first
 finds the settings as above, to six places. Then each free kicker with a step gets the nearest
 setting within its limit that's a whole number of steps, even if steering would have left it alone.

@@ -2,6 +2,7 @@
 import scan { Scanner }
 import ./supply { StepSize }
 import ./units { AcuteAngle, Micrometers, Quantity }
+import ./wide { Wide }
 
 const key_bytes = ascii_set_where(c => c is 'a'..='z' | 'A'..='Z' | '0'..='9' | '_')
 const value_ends = ascii_set_where(c => c.is_space() or c is '(' | ')' | '#')
@@ -52,6 +53,13 @@ pub fn Attributes.acute_angle(edit self, key: Str) -> AcuteAngle {
 
   units.read_acute_angle(pair.value)
     else fail @start.error_at(pair.offset, "{key} must be less than 90 degrees either way")
+}
+
+// This leaves the pair unused, so that it can be read as a float too.
+pub fn Attributes.wide_angle(self, key: Str) -> Wide {
+  pair = @find(key)
+  units.read_wide_angle(pair.value)
+    else fail @start.error_at(pair.offset, "{key} must be {Quantity.angle.description}")
 }
 
 pub fn Attributes.positive(edit self, key: Str, quantity: Quantity) -> F64 {

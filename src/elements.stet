@@ -1,7 +1,9 @@
 // The parts that a beamline is made of.
 import ./optics { Transfer }
+import ./precise { Matrix }
 import ./supply { StepSize }
 import ./units { Micrometers, Quantity }
+import ./wide { Wide }
 
 // The magnets that have a single strength, which operators may be allowed to adjust.
 pub table Family | parameter: Str | quantity: Quantity {
@@ -15,6 +17,14 @@ pub fn Family.transfer(self, length: Micrometers, strength: F64) -> Transfer {
     :quad => optics.quadrupole(units.in_meters(length), strength)
     :lens => optics.lens(strength)
     :kicker => optics.kicker(units.in_meters(length), strength)
+  }
+}
+
+pub fn Family.precise_matrix(self, length: Wide, strength: F64) -> Matrix {
+  match self {
+    :quad => precise.quadrupole(length, Wide.as_written(strength))
+    :lens => precise.lens(Wide.as_written(strength))
+    :kicker => precise.drift(length)
   }
 }
 
@@ -50,7 +60,10 @@ pub proof fn rounding_is_slight(kick: F64, limit: F64) {
   }
 }
 
-pub type Kind = drift | monitor | fixed(Transfer) | adjustable(Knob)
+// What a fixed element's matrix was made from, so that steering can make it again with more digits.
+pub type Source = magnet(Family, strength: F64) | bend(angle: Wide, edge: Wide) | matrix
+
+pub type Kind = drift | monitor | fixed(Transfer, Source) | adjustable(Knob)
 
 pub data Definition { name: Text, length: Micrometers, kind: Kind }
   where kind is not :monitor or length == 0

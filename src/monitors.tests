@@ -5,8 +5,8 @@ import ./optics { Transfer }
 fn placed_at(distances: [Micrometers]) -> Text {
   line = [
     element("D", 10, :drift),
-    element("L", 0, :fixed(Transfer {})),
-    element("Q", 4, :fixed(Transfer {})),
+    element("L", 0, :fixed(Transfer {}, :matrix)),
+    element("Q", 4, :fixed(Transfer {}, :matrix)),
     element("E", 6, :drift),
     element("M", 0, :monitor),
   ]

@@ -6,12 +6,13 @@
 //     item      = NAME | group | "-" item | COUNT "*" item
 import scan { Scanner }
 import ./attributes { Attributes }
-import ./elements { Element, Family, Knob, element }
+import ./elements { Element, Family, Knob, Source, element }
 import ./monitors { Request }
 import ./optics { Transfer }
 import ./sections { Section, Times }
 import ./supply { StepSize }
 import ./units { AcuteAngle, Micrometers }
+import ./wide { Wide }
 
 const digits = ascii_set("0123456789")
 const name_bytes = ascii_set_where(c => c is 'a'..='z' | 'A'..='Z' | '0'..='9' | '_' | '.')
@@ -113,7 +114,7 @@ fn Parser.magnet(
     return element(name, length, :adjustable(Knob { family, nominal: strength, limit, step }))
   }
 
-  element(name, length, :fixed(family.transfer(length, strength)))
+  element(name, length, :fixed(family.transfer(length, strength), :magnet(family, strength)))
 }
 
 fn Parser.limit(self, may_have_one: Bool, kick: F64, edit given: Attributes) -> F64? {
@@ -143,9 +144,13 @@ fn Parser.step(self, may_have_one: Bool, edit given: Attributes) -> Frozen<StepS
 fn Parser.bend(self, name: Str, start: Size, edit given: Attributes) -> Element {
   length = given.length("length")
   if length == 0 { fail @input.error_at(start, "a bend's length can't be 0") }
+  source = Source.bend(
+    given.wide_angle("angle"),
+    if given.has("edge") { given.wide_angle("edge") } else { Wide(0.0) },
+  )
   angle = given.float("angle", :angle)
   edge: AcuteAngle = if given.has("edge") { given.acute_angle("edge") } else { 0.0 }
-  element(name, length, :fixed(optics.bend(units.in_meters(length), angle, edge)))
+  element(name, length, :fixed(optics.bend(units.in_meters(length), angle, edge), source))
 }
 
 fn matrix(name: Str, edit given: Attributes) -> Element {
@@ -157,7 +162,7 @@ fn matrix(name: Str, edit given: Attributes) -> Element {
     r22: given.float("r22", :number),
   }
 
-  element(name, length, :fixed(transfer))
+  element(name, length, :fixed(transfer, :matrix))
 }
 
 fn Parser.line(

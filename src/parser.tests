@@ -70,27 +70,34 @@ test "names are case-sensitive, and can hold digits, underscores and dots" {
 test "each kind of element is read" {
   expect defined("\u{feff}drift x length = 2m") == element("x", 2_000_000, :drift)
   expect defined("monitor x") == element("x", 0, :monitor)
-  expect defined("quad x k=-2 length=50cm").kind == :fixed(optics.quadrupole(0.5, -2.0))
-  expect defined("lens x power=2") == element("x", 0, :fixed(Transfer { r21: -2.0 }))
-  expect defined("kicker x length=1m kick=2rad").kind == :fixed(optics.kicker(1.0, 2.0))
-  expect defined("bend x length=2m angle=1rad").kind == :fixed(optics.bend(2.0, 1.0, 0.0))
+  expect defined("quad x k=-2 length=50cm").kind
+    == :fixed(optics.quadrupole(0.5, -2.0), :magnet(:quad, -2.0))
+  expect defined("lens x power=2")
+    == element("x", 0, :fixed(Transfer { r21: -2.0 }, :magnet(:lens, 2.0)))
+  expect defined("kicker x length=1m kick=2rad").kind
+    == :fixed(optics.kicker(1.0, 2.0), :magnet(:kicker, 2.0))
+  expect defined("bend x length=2m angle=1rad").kind
+    == :fixed(optics.bend(2.0, 1.0, 0.0), :bend(Wide(1.0), Wide(0.0)))
   expect defined("bend x length=2m angle=1rad edge=0.5rad").kind
-    == :fixed(optics.bend(2.0, 1.0, 0.5))
+    == :fixed(optics.bend(2.0, 1.0, 0.5), :bend(Wide(1.0), Wide(0.5)))
   expect defined("matrix x length=5um r11=1 r12=2 r21=3 r22=4")
-    == element("x", 5, :fixed(Transfer { r11: 1.0, r12: 2.0, r21: 3.0, r22: 4.0 }))
+    == element("x", 5, :fixed(Transfer { r11: 1.0, r12: 2.0, r21: 3.0, r22: 4.0 }, :matrix))
   expect defined("adjustable quad x length=1mm k=3")
     == element("x", 1000, :adjustable(Knob { family: :quad, nominal: 3.0 }))
 }
 
 test "each strength and angle keeps its sign and its size" (first: i8, second: i8) {
   (a, b) = (F64(first) / 8.0, F64(second) / 8.0)
-  expect defined("quad x length=2m k={a}").kind == :fixed(optics.quadrupole(2.0, a))
-  expect defined("lens x power={a}").kind == :fixed(optics.lens(a))
-  expect defined("kicker x length=2m kick={a}rad").kind == :fixed(optics.kicker(2.0, a))
+  expect defined("quad x length=2m k={a}").kind
+    == :fixed(optics.quadrupole(2.0, a), :magnet(:quad, a))
+  expect defined("lens x power={a}").kind == :fixed(optics.lens(a), :magnet(:lens, a))
+  expect defined("kicker x length=2m kick={a}rad").kind
+    == :fixed(optics.kicker(2.0, a), :magnet(:kicker, a))
 
   bend = "bend x edge={b}rad length=2m angle={a}rad"
   if b.abs() <= 1.5 {
-    expect defined(bend) == element("x", 2_000_000, :fixed(optics.bend(2.0, a, b)))
+    expect defined(bend)
+      == element("x", 2_000_000, :fixed(optics.bend(2.0, a, b), :bend(Wide(a), Wide(b))))
   } else {
     expect refusal(bend) == impossible_edge
   }

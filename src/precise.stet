@@ -17,10 +17,12 @@ pub inline fn Ray.plus(self, other: Ray) -> Ray {
 }
 
 // Adds two numbers. If they cancel, what rounding left of them is dropped, or the rest of the line
-// could magnify it. This allows for the rounding of the longest line.
+// could magnify it. This allows for the rounding of the longest line. An underflow is dropped too,
+// since subnormal floats are very slow.
 inline fn net(a: Wide, b: Wide) -> Wide {
   sum = a.plus(b)
-  if sum.float().abs() < 1e-24 * a.float().abs() { Wide(0.0) } else { sum }
+  rounding = 1e-24 * a.float().abs() + F64.smallest_normal()
+  if sum.float().abs() < rounding { Wide(0.0) } else { sum }
 }
 
 inline fn Ray.times(self, factor: Wide) -> Ray {

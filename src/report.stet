@@ -20,7 +20,7 @@ pub fn expanded(name: Str, line: [Element]) -> Text {
 table role(kind: Kind) -> Str {
   :drift         => "drift"
   :monitor       => "monitor"
-  :fixed(_)      => "fixed"
+  :fixed(_, _)   => "fixed"
   :adjustable(_) => "adjustable"
 }
 

@@ -2,11 +2,15 @@
 //
 // It computes with Wide numbers, so that rounding doesn't make kickers that can only cancel each
 // other look as if they could move the beam together.
-import ./elements { Family }
-import ./optics { Transfer }
+import ./elements { Element }
+import ./precise { Matrix, Ray, ray }
 import ./steps { Step }
 import ./tracking { Settings }
 import ./wide { Wide }
+
+// A kicker can't move the beam if its effect is less than this at every reading. That's about
+// what's left of an image when a strength such as 1/3 has to be cut short.
+const least_effect = 1e-12
 
 // Returns a row for each of `readings`, which are rising places among a prediction's. It has the
 // change in position for a change in each kicker's setting, in meters per radian or mm per mrad.
@@ -16,12 +20,13 @@ pub fn of_kickers(
   kickers: [Text],
   readings: [Size],
 ) -> List<List<Wide>> {
+  var matrices = Matrices { settings }
   var effects = Map.of(kickers, name => (name, ray(0.0, 0.0)))
   var rows = List<List<Wide>>(), start = 0, reading = 0
   for index, step in program {
     if step.action is not :read { continue }
     if readings.get(rows.size) == reading {
-      carry(edit effects, program[start..index], settings)
+      carry(edit effects, program[start..index], edit matrices)
       rows.push(kickers.map(name => effects[name].position))
       start = index
     }
@@ -29,22 +34,28 @@ pub fn of_kickers(
     reading += 1
   }
 
+  for column in 0..kickers.size {
+    if rows.all(row => row[column].float().abs() < least_effect) {
+      for edit row in rows { row[column] = Wide(0.0) }
+    }
+  }
+
   rows
 }
 
 // Takes each kicker's effect from the start of a stretch to its end. Walking backward finds the
 // matrix from each of its copies to the end, without inverting any.
-fn carry(edit effects: Map<Text, Ray>, stretch: [Step], settings: Settings) {
-  var onward = Matrix { of_position: ray(1.0, 0.0), of_angle: ray(0.0, 1.0) }
+simd fn carry(edit effects: Map<Text, Ray>, stretch: [Step], edit matrices: Matrices) {
+  var onward = Matrix {}
   var added = Map<Text, Ray>()
   for step in reverse stretch {
     if step.action is :adjust(_) and effects.has(step.name()) {
-      kick = Family.kicker.transfer(step.length(), 1.0).shift
+      kick = precise.unit_kick(precise.in_meters(step.length()))
       edit total = added.get_or_insert(step.name(), ray(0.0, 0.0))
-      total = total.plus(onward.apply(ray(kick.position, kick.angle)))
+      total = total.plus(onward.apply(kick))
     }
 
-    if tracking.transfer_of(step, settings) is some(transfer) { onward = onward.after(transfer) }
+    if step.action is not :read { onward = matrices.product(step.elements).then(onward) }
   }
 
   // A kicker that the beam hasn't met has no effect, however much this stretch would magnify one.
@@ -55,29 +66,35 @@ fn carry(edit effects: Map<Text, Ray>, stretch: [Step], settings: Settings) {
   for name, total in added { effects[name] = effects[name].plus(total) }
 }
 
-// A change to the beam.
-data Ray { position: Wide, angle: Wide }
+// The elements' matrices with these settings. A magnet's is slow to make, so its copies share it.
+type Matrices { settings: Settings, known: Map<Text, Matrix> = Map() }
 
-fn ray(position: F64, angle: F64) -> Ray { Ray { position: Wide(position), angle: Wide(angle) } }
-
-fn Ray.plus(self, other: Ray) -> Ray {
-  Ray { position: @position.plus(other.position), angle: @angle.plus(other.angle) }
+// Multiplies a step's elements again, since its map has only a float's digits.
+simd fn Matrices.product(edit self, run: [Element]) -> Matrix {
+  var total = @get(run[0])
+  for item in run[1..] { total = total.then(@get(item)) }
+  total
 }
 
-fn Ray.times(self, factor: Wide) -> Ray {
-  Ray { position: @position.times(factor), angle: @angle.times(factor) }
+inline fn Matrices.get(edit self, item: Element) -> Matrix {
+  // The pieces of a split drift share a name, so they can't be remembered by it.
+  if item.kind is :drift { return matrix_of(item, @settings) }
+  @known.get_or_insert_by(item.name, () => matrix_of(item, @settings))
 }
 
-// What becomes of a change of 1 in position, and of one in angle. Fixed kicks don't affect that.
-data Matrix { of_position: Ray, of_angle: Ray }
-
-fn Matrix.apply(self, change: Ray) -> Ray {
-  @of_position.times(change.position).plus(@of_angle.times(change.angle))
-}
-
-fn Matrix.after(self, earlier: Transfer) -> Matrix {
-  Matrix {
-    of_position: @apply(ray(earlier.r11, earlier.r21)),
-    of_angle: @apply(ray(earlier.r12, earlier.r22)),
+inline fn matrix_of(item: Element, settings: Settings) -> Matrix {
+  length = precise.in_meters(item.length)
+  match item.kind {
+    :drift | :monitor => precise.drift(length)
+    :adjustable(knob) =>
+      knob.family.precise_matrix(length, settings.get(item.name) else knob.nominal)
+    :fixed(_, :magnet(family, strength)) => family.precise_matrix(length, strength)
+    :fixed(_, :bend(angle, edge)) => precise.bend(length, angle, edge)
+    :fixed(written, :matrix) => Matrix(
+      Wide.as_written(written.r11),
+      Wide.as_written(written.r12),
+      Wide.as_written(written.r21),
+      Wide.as_written(written.r22),
+    )
   }
 }

@@ -41,5 +41,36 @@ test "a response is what one more radian does to the prediction" (parts: Parts, 
 test "magnifying a centered beam before the first kicker isn't an overflow" {
   text = "{definitions} beamline x (9*squeeze thin gap screen)"
   settings: Settings = Map.of_pairs([("squeeze", -1e6)])
-  expect of_kickers(compiler.compile(parser.parse(text)), settings, ["thin"], [0]) == [[Wide(0.7)]]
+  expect of_kickers(compiler.compile(parser.parse(text)), settings, ["thin"], [0])
+    == [[Wide(7.0).over(Wide(10.0))]]
+}
+
+test "a kicker has no effect only if it's under 1e-12 mm per mrad at every reading" {
+  (first, gain, expected) = each(
+    ("-0.99e-12", "0.5", [0.0, 0.0]),
+    ("-1e-12", "0.5", [-1e-12, -0.5e-12]),
+    ("1e-20", "1e20", [1e-20, 1.0]),
+  )
+  program = compiler.compile(parser.parse("""
+    {definitions}
+    matrix slight length=0m r11=1 r12={first} r21=0 r22=1
+    matrix magnify length=0m r11={gain} r12=0 r21=0 r22=1
+    beamline x (thin slight screen magnify screen)
+    """))
+  expect of_kickers(program, Map(), ["thin"], [0, 1]).map(row => row[0].float()) == expected
+}
+
+test "an image counts as one when its strength is rounded to a float's digits" {
+  program = compiler.compile(parser.parse("""
+    {definitions}
+    drift arm length=6m lens third power=0.3333333333333333 quad half length=1m k=9.869604401089358
+    beamline x (thin {each("arm third arm", "half")} screen)
+    """))
+  expect of_kickers(program, Map(), ["thin"], [0]) == [[Wide(0.0)]]
+}
+
+test "each piece of a split drift has its own length" {
+  text = "{definitions} monitor cut at=0.1m beamline x (thin gap screen gap screen)"
+  rows = of_kickers(compiler.compile(parser.parse(text)), Map(), ["thin"], [0, 1, 2])
+  expect rows.map(row => row[0].float()) == [0.1, 0.7, 1.4]
 }

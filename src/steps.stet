@@ -23,7 +23,7 @@ spec fn stands_for(action: Action, run: [Element]) -> Bool {
 // The matrices of a fixed stretch, applied in the order that the beam meets them.
 spec fn product(run: [Element]) -> Transfer {
   last = run.last() else return Transfer {}
-  own = if last.kind is :fixed(transfer) {
+  own = if last.kind is :fixed(transfer, _) {
     transfer
   } else {
     optics.drift(units.in_meters(last.length))
@@ -67,7 +67,7 @@ fn append(edit program: List<Step>, item: Element) {
 fn action_of(item: Element) -> Action {
   match item.kind {
     :drift => :map(optics.drift(units.in_meters(item.length)))
-    :fixed(transfer) => :map(transfer)
+    :fixed(transfer, _) => :map(transfer)
     :adjustable(knob) => :adjust(knob)
     :monitor => :read
   }

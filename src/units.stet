@@ -2,6 +2,7 @@
 // exactly. Everything else is a float, in meters and radians.
 import math { pi }
 import printf
+import ./wide { Wide }
 
 pub type Micrometers = Int where it >= 0
 
@@ -68,6 +69,20 @@ fn number_and_unit(text: Str) -> (F64, Str)? {
 pub fn Quantity.read(self, text: Str) -> F64? {
   (number, unit) = try number_and_unit(text)
   number * (try scale(self, unit))
+}
+
+// Reads an angle in radians to about 32 digits, so that 180deg is half a turn.
+pub fn read_wide_angle(text: Str) -> Wide? {
+  (number, unit) = try number_and_unit(text)
+  per_radian = match unit {
+    "rad" => Wide(1.0)
+    "mrad" => Wide(1e3)
+    "urad" => Wide(1e6)
+    "deg" => Wide(180.0).over(wide.pi)
+    else => return none
+  }
+
+  Wide.as_written(number).over(per_radian)
 }
 
 table right_angle(unit: Str) -> F64? {

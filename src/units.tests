@@ -39,3 +39,12 @@ test "floats print to nine digits" {
   expect Quantity.angle.show(0.0005) == "0.0005rad"
   expect Quantity.offset.show(-0.0) == "0m"
 }
+
+test "a wide angle is the float's, and is refused where that is" {
+  text = "{each("-0.3", "1.7e5", "0", "1e999", "x")}{each("rad", "mrad", "urad", "deg", "mm", "")}"
+  expect match Quantity.angle.read(text) {
+    some(angle) =>
+      read_wide_angle(text) is some(found) and found.float().is_near(angle, angle.abs() * 1e-15)
+    none => read_wide_angle(text) is none
+  }
+}
