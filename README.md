@@ -81,7 +81,7 @@ and `#` comments are skipped. Either file may be `-`, but not both.
 |-|-|-|
 | `seen` | The position that's measured now. Steering adds the predicted change to it | The prediction |
 | `want` | The position that's wanted | 0 |
-| `weight` | A positive number that multiplies the miss | 1 |
+| `weight` | A positive number, at most 1,000,000, that multiplies the miss | 1 |
 
 `--set`, `--position` and `--angle` describe the machine now, as for `predict`. The free kickers are
 the beamline's adjustable ones, except those that a `--hold NAME` names, and there have to be 1 to

@@ -2,11 +2,12 @@
 //
 //     goal = LABEL {("seen" | "want" | "weight") "=" VALUE}
 import scan { ParseError, Scanner }
-import ./attributes
+import ./attributes { Attributes }
 import ./parser
 import ./steps { Step }
 
 const max_goals = 1000
+const max_weight = 1_000_000
 const label_ends = ascii_set_where(c => c.is_space() or c == '#')
 
 // `reading` is the monitor's place among a prediction's readings. Positions are in meters.
@@ -53,13 +54,23 @@ fn next_goal(edit input: Scanner, monitors: Monitors, earlier: [Goal]) -> Goal {
   var given = attributes.read(edit input), goal = Goal { label, reading }
   if given.has("seen") { goal.seen = given.float("seen", :offset) }
   if given.has("want") { goal.want = given.float("want", :offset) }
-  if given.has("weight") { goal.weight = given.positive("weight", :number) }
+  if given.has("weight") { goal.weight = read_weight(input, edit given) }
   given.finish("goal")
   if input.skip_to_token() is not none {
     fail input.error("expected seen=, want=, weight= or the end of the line")
   }
 
   goal
+}
+
+fn read_weight(input: Scanner, edit given: Attributes) -> F64 {
+  offset = given.offset_of("weight")
+  weight = given.positive("weight", :number)
+  if weight > F64(max_weight) {
+    fail input.error_at(offset, "weight must be at most {max_weight.with_commas()}")
+  }
+
+  weight
 }
 
 // The places of each monitor's copies among a prediction's readings.

@@ -52,3 +52,9 @@ test "there are 1 to 1,000 goals" {
   expect refusal(lines[1..].join("") + "# end", "1001*M") == "accepted"
   expect refusal(lines.join(""), "1001*M") == "1001:1: there are more than 1,000 goals"
 }
+
+test "a weight is at most 1,000,000" {
+  expect refusal("N weight={each("1000000", "1e6", "1e-300")}") == "accepted"
+  expect refusal("N weight={each("1000000.5", "1000000.000001", "1e308")}")
+    == "1:3: weight must be at most 1,000,000"
+}

@@ -418,6 +418,8 @@ test "steer exits with 2 for a mistake in its goals or its settings" with scenar
   with_tool(() => {
     expect steer(two_kickers, "M[1] seen=1mm\nM seen=2mm\n")
       == refuses(2, "goals.txt:2:1: M isn't a monitor's name as predict prints it")
+    expect steer(half_apart, "M[1] seen=3mm\nM[2] seen=-1mm weight=1000000.5\n")
+      == refuses(2, "goals.txt:2:16: weight must be at most 1,000,000")
     expect run_command("steer line.beam -") == refuses(2, "<stdin>:1:1: the file has no goals")
     write_file("binary", [u8(0xff)])
     expect run_command("steer line.beam binary") == refuses(2, "binary: the file isn't UTF-8")
@@ -429,7 +431,7 @@ test "steer exits with 2 for a mistake in its goals or its settings" with scenar
 }
 
 test "an overflow refuses the whole of steer's answer" with scenarios {
-  goal = each("seen=1e306m", "want=1e306m", "seen=1e200m", "seen=1mm weight=1e308")
+  goal = each("seen=1e306m", "want=1e306m", "seen=1e200m", "seen=1e300m weight=1e6")
   with_tool(() => {
     expect steer(two_kickers, "M[1] {goal}") == refuses(1, "the steering is too large to compute")
   })
