@@ -263,3 +263,37 @@ test "a kicker that can't move the beam at any goal keeps its setting" (
   plan = steer(program, Map(), Beam {}, kickers.free(program, Map(), []), wanted, 0.001)
   expect plan.proposals[1].printed == "{now}.000000"
 }
+
+type UnstablePower = Int where 11 <= it <= 30  // This is in tenths.
+
+test "an unstable line gets its best settings, however much it magnifies" (
+  tenths: UnstablePower,
+  pattern: [Small; 7],
+) {
+  set_time_limit(120s)
+  power = F64(tenths) / 10.0
+  wants = List.filled_by(40, i => F64(pattern[i % 7]))
+  var text = "drift D length=2m monitor M lens F power={power} lens G power=-{power}"
+  var cells = "", wishes = ""
+  for i, want in wants {
+    for twin in ["A", "B"] {
+      text.add(" adjustable kicker {twin}{i} length=0m kick=0mrad limit=10mrad")
+    }
+
+    cells.add(" A{i} B{i} F D G D M")
+    wishes.add("M[{i + 1}] want={want}mm weight=1000\n")
+  }
+
+  program = compiler.compile(parser.parse("{text} beamline x ({cells})"))
+  free = kickers.free(program, Map(), [])
+  plan = steer(program, Map(), Beam {}, free, goals.parse(wishes, program), 0.001)
+
+  // Every goal can be met. A cell's kick follows from three positions and two numbers from its
+  // matrix, and its kickers share that equally.
+  (trace, r12) = (2.0 - 4.0 * power * power, 4.0 + 4.0 * power)
+  path = List.filled(2, 0.0) + wants
+  for i, proposal in plan.proposals {
+    kick = (path[i / 2 + 2] - trace * path[i / 2 + 1] + path[i / 2]) / r12
+    expect (proposal.kick * 1000.0).is_near(kick / 2.0, 6e-7)
+  }
+}

@@ -29,3 +29,13 @@ A75 0.271517
 B148 -0.421728
 A150 1.000000
 END
+
+# A cell's two kickers are alike, so the best settings give them equal shares.
+for power in 1.05 1.2 1.5; do
+  for limit in 0.01mrad 1mrad 5mrad; do
+    for items in 'F D M G D M' 'F D M M G D M' 'M D F M D G'; do
+      steer $power $limit "$items"
+      test "$(awk '/^A/ { a = $3 } /^B/ && $3 == a' out | wc -l)" -eq 150
+    done
+  done
+done
