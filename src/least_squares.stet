@@ -155,6 +155,9 @@ fn triangle(equations: [Equation], count: Size) -> List<Row> {
 }
 
 // Mixes two rows so that `lower[column]` is 0. That never changes the sum of their squared misses.
+//
+// Any column that's in proportion to that one has to get exactly 0 too. In a huge row, even a
+// Wide's rounding would outweigh the smaller rows, and send the search wandering.
 simd fn rotate(edit upper: [Wide], edit lower: [Wide], column: Int) {
   require upper.size == lower.size
 
@@ -163,7 +166,7 @@ simd fn rotate(edit upper: [Wide], edit lower: [Wide], column: Int) {
   for i in 0..upper.size {
     (a, b) = (upper[i], lower[i])
     upper[i] = cosine.times(a).plus(sine.times(b))
-    lower[i] = cosine.times(b).minus(sine.times(a))
+    lower[i] = cosine.times(b).plus_or_cancel(sine.times(a).negated(), 1e-30)
   }
 
   lower[column] = Wide(0.0)

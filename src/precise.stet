@@ -12,17 +12,14 @@ pub fn ray(position: F64, angle: F64) -> Ray {
   Ray { position: Wide(position), angle: Wide(angle) }
 }
 
-pub inline fn Ray.plus(self, other: Ray) -> Ray {
-  Ray { position: net(@position, other.position), angle: net(@angle, other.angle) }
-}
+// The share of a number that may be rounding error, by the end of the longest line.
+const rounding = 1e-24
 
-// Adds two numbers. If they cancel, what rounding left of them is dropped, or the rest of the line
-// could magnify it. This allows for the rounding of the longest line. An underflow is dropped too,
-// since subnormal floats are very slow.
-inline fn net(a: Wide, b: Wide) -> Wide {
-  sum = a.plus(b)
-  rounding = 1e-24 * a.float().abs() + F64.smallest_normal()
-  if sum.float().abs() < rounding { Wide(0.0) } else { sum }
+pub inline fn Ray.plus(self, other: Ray) -> Ray {
+  Ray {
+    position: @position.plus_or_cancel(other.position, rounding),
+    angle: @angle.plus_or_cancel(other.angle, rounding),
+  }
 }
 
 inline fn Ray.times(self, factor: Wide) -> Ray {

@@ -35,6 +35,14 @@ pub inline fn Wide.plus(self, other: Wide) -> Wide {
   corrected(sum, lost + (@low + other.low))
 }
 
+// Returns the sum, or 0 if the numbers cancel to within `rounding` times their size. What's left is
+// then only error, which later steps could magnify. An underflow gives 0 too, since subnormal
+// floats are very slow.
+pub inline fn Wide.plus_or_cancel(self, other: Wide, rounding: F64) -> Wide {
+  sum = @plus(other)
+  if sum.high.abs() < rounding * @high.abs() + F64.smallest_normal() { Wide(0.0) } else { sum }
+}
+
 pub inline fn Wide.negated(self) -> Wide { Wide { high: -@high, low: -@low } }
 
 pub inline fn Wide.minus(self, other: Wide) -> Wide { @plus(other.negated()) }

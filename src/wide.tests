@@ -37,3 +37,11 @@ test "a number of up to 15 digits is taken as it's written" (digits: Digits, pla
   expect agree(Wide.as_written(F64.from_decimal(digits, -places)), number.over(scale))
   expect agree(Wide.as_written(F64.from_decimal(digits, places)), number.times(scale))
 }
+
+test "only a sum that's within rounding of 0 cancels" {
+  size = Wide(each(1e-200, -1.0, 1e200))
+  other = size.times(Wide(-1.0).plus(Wide(1e-25)))
+  expect size.plus_or_cancel(other, 1e-24) == Wide(0.0)
+  expect size.plus_or_cancel(other, 1e-26).over(size).float().is_near(1e-25, 1e-30)
+  expect Wide(1e308).plus_or_cancel(Wide(1e308), 1e-24).float().is_nan()
+}
