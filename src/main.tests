@@ -642,6 +642,49 @@ test "kickers whose equal kicks cancel share the work" with scenarios {
   })
 }
 
+test "steer warns when whole steps make the miss worse" with scenarios {
+  line = transfer_beam.replace("limit=2mrad", "limit=2mrad step=0.01mrad")
+  expected = """
+    kicker  now (mrad)  new (mrad)
+    H1        0.000000    0.010000
+    H2        0.000000    0.000000
+
+    monitor   now (mm)  want (mm)  after (mm)
+    BPM[1]   -0.020000   0.000000    0.012176
+    BPM[2]    0.010000   0.000000    0.027638
+    BPM[3]   -0.010000   0.000000    0.020822
+
+    rms miss: 0.014142 mm now, 0.021179 mm after
+    warning: the new settings make the miss worse
+    """
+  with_tool(() => {
+    expect steer(line, "BPM[1] seen=-0.02mm\nBPM[2] seen=0.01mm\nBPM[3] seen=-0.01mm\n")
+      == prints(expected)
+  })
+}
+
+test "there's no warning if only the unweighted miss is worse" with scenarios {
+  line = """
+    drift D length=1m
+    adjustable kicker H length=0m kick=0mrad
+    monitor M
+    beamline L (H D M 4*D M)
+    """
+  expected = """
+    kicker  now (mrad)  new (mrad)
+    H         0.000000   -0.800000
+
+    monitor  now (mm)  want (mm)  after (mm)
+    M[1]     1.000000   0.000000    0.200000
+    M[2]     0.000000   0.000000   -4.000000
+
+    rms miss: 0.707107 mm now, 2.831960 mm after
+    """
+  with_tool(() => {
+    expect steer(line, "M[1] seen=1mm weight=10\nM[2] seen=0mm\n") == prints(expected)
+  })
+}
+
 const readme: Str = embed "../README.md"
 const transfer_beam: Str = embed "../examples/transfer.beam"
 const measured_goals: Str = embed "../examples/measured.goals"

@@ -30,6 +30,9 @@ B148 -0.421728
 A150 1.000000
 END
 
+# This line magnifies their rounding to six places.
+test "$(tail -n 1 out)" = 'warning: the new settings make the miss worse'
+
 # A cell's two kickers are alike, so the best settings give them equal shares.
 for power in 1.05 1.2 1.5; do
   for limit in 0.01mrad 1mrad 5mrad; do
