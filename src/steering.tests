@@ -2,6 +2,7 @@
 // through each element, and tries every way to put the kickers at their limits.
 import ./compiler
 import ./parser
+import ./report
 
 // The last three are each half an oscillation, which negates the beam's position and angle.
 type Part = gap | h1 | h2 | h3 | held | focus | bump | screen | cells | arc | mirror
@@ -63,6 +64,13 @@ fn Model.misses(self, kicks: [Wide]) -> List<(Wide, Wide)> {
   }
 
   misses
+}
+
+fn Model.weighted_rms(self, kicks: [Wide]) -> F64 {
+  misses = @misses(kicks)
+  weights = misses.map(((weight, _)) => weight)
+  weighted = misses.map(((weight, miss)) => weight.times(miss))
+  dot(weighted, weighted).over(dot(weights, weights)).float().sqrt()
 }
 
 // The sum is that of the squares of these.
@@ -148,6 +156,10 @@ fn beamline_text(parts: [Part], dials: [Dial; 3], step_sizes: [F64?]) -> Text {
   "{text} beamline x ({parts.map(part => part.name).join(" ")})"
 }
 
+fn warns(plan: Plan) -> Bool {
+  report.steered(plan).ends_with("\nwarning: the new settings make the miss worse\n")
+}
+
 fn check_steering(
   parts: [Part],
   dials: [Dial; 3],
@@ -188,7 +200,10 @@ fn check_steering(
     }
   }
 
-  misses = model.misses(printed.map(kick => Wide(kick)))
+  kicks = printed.map(kick => Wide(kick))
+  expect warns(plan) == (model.weighted_rms(kicks) - model.weighted_rms(model.now()) > 0.001)
+
+  misses = model.misses(kicks)
   expect plan.outcomes.size == misses.size
   for i, row in plan.outcomes {
     expect (row.after - row.want).is_near(misses[i].1.float(), 1e-9)
@@ -296,4 +311,22 @@ test "an unstable line gets its best settings, however much it magnifies" (
     kick = (path[i / 2 + 2] - trace * path[i / 2 + 1] + path[i / 2]) / r12
     expect (proposal.kick * 1000.0).is_near(kick / 2.0, 6e-7)
   }
+}
+
+test "the warning is for a rise of more than 0.001 mm, at any size of miss or weight" (
+  digits: u16,
+  exponent: Exponent,
+) {
+  set_time_limit(120s)
+
+  // Its step sends the kicker to 0, which adds this many mm to the miss.
+  (rise, is_too_much) = each(("0.001", false), ("0.001000001", true))
+  (sign, opposite, weight) = each(("", "-", "1e-300"), ("-", "", "1e6"))
+  program = compiler.compile(parser.parse("""
+    adjustable kicker H length=0m kick={opposite}{rise}mrad limit=1mrad step=2mrad
+    drift D length=0.1m monitor M beamline x (H 10*D M)
+    """))
+  wanted = goals.parse("M seen={sign}{digits}e{exponent}mm weight={weight}", program)
+  plan = steer(program, Map(), off_axis, kickers.free(program, Map(), []), wanted, 0.001)
+  expect warns(plan) == is_too_much
 }
