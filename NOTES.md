@@ -30,6 +30,8 @@
     it did before there were steps.
 14. A kicker that can't move the beam at any goal keeps its setting, apart from rounding to six
     places and to its steps.
+15. `steer` never proposes settings that raise the weighted rms miss by more than 0.001 mm without
+    the warning.
 
 ## Other rules
 - A monitor with `at=` goes after any elements of no length at the same distance, so it sees their
@@ -63,5 +65,6 @@
   isn't UTF-8 is such a mistake (exit 2).
 - `steer` takes a strength or a bend's angle of up to 15 digits just as it's written. So two kickers
   that only nearly cancel can be driven far by heavy goals, unless `--penalty` is raised.
+- A rise that's within 1e-12 mm of 0.001 mm counts as exactly that, and gets no warning.
 - Holding a kicker twice is the same as holding it once.
 - `steer` checks its own options' values first, then FILE, `--set`, the free kickers and GOALS.

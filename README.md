@@ -71,8 +71,14 @@ Then run:
     rms miss: 2.146315 mm now, 0.009884 mm after
 
 "After" comes from the new settings as they're printed, which `predict` accepts, as in
-`--set H1=-0.770708mrad`. The rms is unweighted. If any new settings are at their limits, a last
+`--set H1=-0.770708mrad`. The rms is unweighted. If any new settings are at their limits, another
 line names those kickers, as in `at limit: H1 H2`. A goal that's out of reach isn't an error.
+
+Rounding the settings to whole steps, or on an unstable line even to six places, can leave the beam
+further off than it is now. If the weighted rms miss, √(Σ(`weight` × miss)² / Σ `weight`²), is more
+than 0.001 mm larger after, the output ends with this line, and the exit code is still 0:
+
+    warning: the new settings make the miss worse
 
 GOALS has 1 to 1,000 monitors, one on each line, named just as `predict` prints them. Blank lines
 and `#` comments are skipped. Either file may be `-`, but not both.

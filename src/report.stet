@@ -102,6 +102,7 @@ pub fn steered(plan: Plan) -> Text {
     text.add("at limit: {at_limit.map(proposal => proposal.kicker.name).join(" ")}\n")
   }
 
+  if plan.makes_miss_worse() { text.add("warning: the new settings make the miss worse\n") }
   text
 }
 

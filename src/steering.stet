@@ -12,10 +12,13 @@ import ./wide { Wide }
 // How many mm of miss are as bad as changing a setting by 1 mrad.
 pub type Penalty = F64 where it >= 0.001
 
-// A goal's positions.
-pub data Outcome { label: Text, now: F64, want: F64, after: F64 }
+// A goal's positions. `change` is `after` less `now`, but keeps its digits when those are huge.
+pub data Outcome { label: Text, weight: F64, now: F64, want: F64, after: F64, change: F64 }
 
 pub data Plan { proposals: List<Proposal>, outcomes: List<Outcome>, rms_now: F64, rms_after: F64 }
+
+// The weighted rms miss rises by more than 0.001 mm. The margin stops rounding from deciding a tie.
+pub fn Plan.makes_miss_worse(self) -> Bool { weighted_rms_rise(@outcomes) > 0.001 + 1e-12 }
 
 pub data Overflow {}
 
@@ -124,13 +127,40 @@ fn applied(settings: Settings, proposals: [Proposal]) -> Settings {
 
 // `before` and `after` are the goal's predicted positions.
 fn outcome(goal: Goal, before: F64, after: F64) -> Outcome {
-  predicted = Outcome { label: goal.label, now: before, want: goal.want * 1000.0, after }
+  predicted = Outcome {
+    label: goal.label,
+    weight: goal.weight,
+    now: before,
+    want: goal.want * 1000.0,
+    after,
+    change: after - before,
+  }
+
   seen = (goal.seen else return predicted) * 1000.0
-  Outcome { ..predicted, now: seen, after: seen + (after - before) }
+  Outcome { ..predicted, now: seen, after: seen + predicted.change }
 }
 
 // This is finite only if every miss is, and so every position.
 fn root_mean_square(misses: [F64]) -> F64 {
   mean = math.dot(misses, misses) / F64(misses.size)
   if mean.is_finite() { mean.sqrt() } else { fail Overflow {} }
+}
+
+// Subtracting one rms from the other would lose a small rise in a large miss. So this takes the
+// difference of their squares, goal by goal, and divides it by their sum.
+fn weighted_rms_rise(outcomes: [Outcome]) -> F64 {
+  // Weights count relative to the heaviest, since their own squares could underflow.
+  heaviest = outcomes.max_by(row => row.weight) else panic("there's at least one goal")
+  total = math.sum_of(outcomes, row => (row.weight / heaviest.weight).powi(2))
+  var now_squared = 0.0, after_squared = 0.0, difference = 0.0
+  for row in outcomes {
+    share = (row.weight / heaviest.weight).powi(2) / total
+    (now, after) = (row.now - row.want, row.after - row.want)
+    now_squared += share * now * now
+    after_squared += share * after * after
+    difference += share * row.change * (now + after)
+  }
+
+  sum = now_squared.sqrt() + after_squared.sqrt()
+  if sum == 0.0 { 0.0 } else { difference / sum }
 }
