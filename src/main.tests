@@ -685,6 +685,52 @@ test "there's no warning if only the unweighted miss is worse" with scenarios {
   })
 }
 
+test "a kicker that has run out of steps is named, and one with a step left isn't" with scenarios {
+  line = """
+    drift D length=1m
+    adjustable kicker H1 length=0m kick=0mrad limit=1mrad step=0.3mrad
+    adjustable kicker H2 length=0m kick=0mrad limit=900urad step=0.3mrad
+    monitor M
+    beamline L (H1 D M H2 D M)
+    """
+  expected = """
+    kicker  now (mrad)  new (mrad)
+    H1        0.000000   -0.900000
+    H2        0.000000    0.600000
+
+    monitor  now (mm)  want (mm)  after (mm)
+    M[1]     5.000000   0.000000    4.100000
+    M[2]     1.400000   0.000000    0.200000
+
+    rms miss: 3.671512 mm now, 2.902585 mm after
+    at limit: H1
+    """
+  with_tool(() => {
+    expect steer(line, "M[1] seen=5mm\nM[2] seen=1.4mm\n") == prints(expected)
+  })
+}
+
+test "a kicker whose step is larger than its limit is named, before any warning" with scenarios {
+  line = """
+    drift D length=1m
+    adjustable kicker H length=0m kick=0.8mrad limit=1mrad step=0.01rad
+    monitor M
+    beamline L (H D M)
+    """
+  expected = """
+    kicker  now (mrad)  new (mrad)
+    H         0.800000    0.000000
+
+    monitor  now (mm)  want (mm)  after (mm)
+    M        0.000000   0.000000   -0.800000
+
+    rms miss: 0.000000 mm now, 0.800000 mm after
+    at limit: H
+    warning: the new settings make the miss worse
+    """
+  with_tool(() => { expect steer(line, "M seen=0mm\n") == prints(expected) })
+}
+
 const readme: Str = embed "../README.md"
 const transfer_beam: Str = embed "../examples/transfer.beam"
 const measured_goals: Str = embed "../examples/measured.goals"
