@@ -105,15 +105,31 @@ test "a kicker gets the nearest whole step that it can take, in any unit" (
     == six_places(F64(model_setting(wanted, step, limit)) / 1e6)
 }
 
-test "a whole step never passes the limit, and is at it only if they round alike" {
+test "a kicker is at its limit just when it can't be asked for any more" (
+  wanted: Nanoradians,
+  step: StepQuarters,
+  limit: LimitQuarters?,
+) {
+  set_time_limit(120s)
+  kicker = stepping("{step * 25}e-8mrad", limit.map(quarters => F64(quarters) / 4e9))
+  proposal = kicker.propose(F64(wanted) / 1e6) else panic("it overflowed")
+  furthest = kicker.propose(1.0) else panic("it overflowed")
+  expect proposal.is_at_limit() == (proposal.kick.abs() == furthest.kick)
+}
+
+test "a whole step never passes the limit, and is at it if the next one would" {
   (step, limit, wanted, printed, is_at_limit) = each(
-    ("0.6mrad", "1mrad", 5.0, "0.600000", false),
-    ("0.4mrad", "1mrad", -1.0, "-0.800000", false),
+    ("0.6mrad", "1mrad", 5.0, "0.600000", true),
+    ("0.4mrad", "1mrad", -1.0, "-0.800000", true),
     ("0.1mrad", "0.3mrad", 0.26, "0.300000", true),
     ("0.01deg", "0.05deg", -5.0, "-0.872665", true),
     ("0.5000002mrad", "1mrad", 5.0, "1.000000", true),
-    ("0.50000025mrad", "1mrad", 5.0, "0.500000", false),
-    ("1.5mrad", "1mrad", -5.0, "0.000000", false),
+    ("0.50000025mrad", "1mrad", 5.0, "0.500000", true),
+    ("1.5mrad", "1mrad", -5.0, "0.000000", true),
+    ("0.1mrad", "0.3mrad", -0.2, "-0.200000", false),
+    ("0.01deg", "0.05deg", 0.7, "0.698132", false),
+    ("0.5000002mrad", "1mrad", 0.5, "0.500000", false),
+    ("1mrad", "1mrad", 0.0, "0.000000", false),
   )
   proposal = stepping(step, Quantity.angle.read(limit)).propose(wanted) else panic("it overflowed")
   expect proposal.printed == printed and proposal.is_at_limit() == is_at_limit
@@ -140,4 +156,5 @@ test "a step of any size stops within a limit of any size" (digits: [u16; 2], ex
   proposal = stepping("{step}rad", limit).propose(each(1e300, -1e300)) else panic("it overflowed")
   expect is_within(proposal.kick, limit)
   expect proposal.kick.abs() + step >= limit * (1.0 - 1e-14) - 1e-9
+  expect proposal.is_at_limit() or limit > 1e6
 }

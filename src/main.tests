@@ -588,6 +588,7 @@ test "steer stops at the last step within a limit, which predict accepts" with s
     M[1]     5.000000   0.000000    3.200000
 
     rms miss: 5.000000 mm now, 3.200000 mm after
+    at limit: H1
     """
   with_tool(() => {
     expect steer(line, "M[1]\n", "--position 5mm") == prints(expected)

@@ -37,7 +37,7 @@ check_steering 100
 
 # The nearest step to this limit is beyond it, so the kickers that run out have to stop short.
 write_ring 4 0.1mrad 'QF D QD D M' step=15urad
-check_steering 0
+check_steering 100
 awk '/^K/ { sub(/[.]/, "", $3); if ($3 % 15000 != 0) exit 1 }' out
 test "$(grep -c '^K.*0[.]090000$' out)" -ge 100
 
