@@ -1,9 +1,7 @@
 # Notes
 
 ## Open questions
-- Should `at limit:` also name a kicker that has run out at its last whole step, short of its limit?
-  Today it doesn't, as that line is for a new setting that equals its limit. With `limit=1mrad` and
-  `step=0.3mrad`, a kicker stops at 0.9 mrad, and nothing says that it has run out.
+None.
 
 ## Rules that must always hold
 1. The expanded elements add up to my line's length, to the micrometer, before and after monitors
@@ -58,7 +56,7 @@
 - `compile` prints a limit or a step to nine digits, as it does a kick, and not rounded to
   0.000001 mrad.
 - If the nearest whole step is beyond a kicker's limit, compared as any kick is, the kicker gets the
-  next one toward zero. A step larger than the limit is valid, and its kicker is steered to 0.
+  next one toward zero.
 - The nearest whole step is chosen by its exact size, and is then rounded for printing. If it's too
   large for a float in mrad, that's an overflow.
 - Lines of GOALS end as a beamline file's do, and only its first mistake is reported. GOALS that

@@ -108,7 +108,8 @@ So with that step, H1 above would get -0.770000, and "after" and its rms would c
 - Steps count from 0, either way, and not from the setting now. A tie goes away from zero.
 - Each kicker is rounded by itself, and no other makes up the difference, so the sum may no longer
   be the least.
-- A kicker that stops at its last step, short of its limit, isn't named in `at limit:`.
+- `at limit:` also names a kicker whose next whole step away from zero would be beyond its limit. So
+  a kicker whose step is larger than its limit gets 0, and is named.
 
 With 300 kickers and 1,000 goals it took under a second, however many were at their limits. On lines
 of 20,000,000 elements it took up to 5 s and 3.6 GB.

@@ -128,6 +128,13 @@ fn to_whole_steps(setting: Str, step: StepSize, limit: F64?) -> Text? {
   }
 }
 
+// The setting equals its limit, or its next whole step away from zero would be beyond that.
 pub fn Proposal.is_at_limit(self) -> Bool {
-  @kicker.limit is some(limit) and rounded_size(@kick) == rounded_size(limit)
+  limit = @kicker.limit else return false
+  if rounded_size(@kick) == rounded_size(limit) { return true }
+
+  step = @kicker.step else return false
+  count = step.nearest_count(supply.nanoradians_of(@printed)).abs()
+  next = read_milliradians(supply.milliradians_text(step.times(count.add_int(1))))
+  not (next is some(kick) and is_within(kick, limit))
 }
