@@ -732,6 +732,33 @@ test "a kicker whose step is larger than its limit is named, before any warning"
   with_tool(() => { expect steer(line, "M seen=0mm\n") == prints(expected) })
 }
 
+test "a half in the seventh place goes away from zero, both now and new" with scenarios {
+  line = """
+    adjustable kicker A length=0m kick=0.1234565mrad limit=0.1234565mrad
+    adjustable kicker B length=0m kick=0.0049995mrad step=0.01mrad
+    adjustable kicker C length=0m kick=4.9995urad step=0.01mrad
+    adjustable kicker E length=0m kick=0mrad
+    monitor M
+    beamline L (M A B C E)
+    """
+  expected = """
+    kicker  now (mrad)  new (mrad)
+    A         0.123457    0.123457
+    B         0.005000    0.010000
+    C         0.005000    0.010000
+    E        -0.123457   -0.123457
+
+    monitor  now (mm)  want (mm)  after (mm)
+    M        0.000000   0.000000    0.000000
+
+    rms miss: 0.000000 mm now, 0.000000 mm after
+    at limit: A
+    """
+  with_tool(() => {
+    expect steer(line, "M\n", "--set E=-0.0001234565rad") == prints(expected)
+  })
+}
+
 const readme: Str = embed "../README.md"
 const transfer_beam: Str = embed "../examples/transfer.beam"
 const measured_goals: Str = embed "../examples/measured.goals"
