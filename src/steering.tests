@@ -1,5 +1,6 @@
 // Compares steering with a model that's written from its definition. The model walks the beam
 // through each element, and tries every way to put the kickers at their limits.
+import decimal
 import ./compiler
 import ./parser
 import ./report
@@ -329,4 +330,26 @@ test "the warning is for a rise of more than 0.001 mm, at any size of miss or we
   wanted = goals.parse("M seen={sign}{digits}e{exponent}mm weight={weight}", program)
   plan = steer(program, Map(), off_axis, kickers.free(program, Map(), []), wanted, 0.001)
   expect warns(plan) == is_too_much
+}
+
+type Nanoradians = Int where 0 <= it <= 1_000_000_000_000
+
+test "a kick that's left alone is shown to the nearest sixth place, in any unit" (
+  whole: Nanoradians,
+  is_negative: Bool,
+  is_limited: Bool,
+) {
+  set_time_limit(120s)
+  (fraction, nearest) = each(("49", whole), ("5", whole + 1))
+  size = "{whole}.{fraction}{each("e-9rad", "e-6mrad", "e-3urad")}"
+  kick = if is_negative { "-{size}" } else { size }
+  limit = if is_limited { "limit={size}" } else { "" }
+  program = compiler.compile(
+    parser.parse("adjustable kicker H length=0m kick={kick} {limit} monitor M beamline x (M H)")
+  )
+  free = kickers.free(program, Map(), [])
+  printed = report.steered(steer(program, Map(), Beam {}, free, goals.parse("M", program), 0.001))
+  expected = decimal.text(if is_negative { -nearest } else { nearest }, 6)
+  expect printed.lines()[1].words().list().join(" ") == "H {expected} {expected}"
+  expect printed.ends_with("at limit: H\n") == is_limited
 }
