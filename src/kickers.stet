@@ -4,7 +4,7 @@ import ./knobs { BadSetting }
 import ./steps { Step }
 import ./supply { StepSize }
 import ./tracking { Settings }
-import ./units { Quantity, rounded_size, six_places }
+import ./units { Quantity, kick_text, rounded_size }
 
 const max_free = 300
 
@@ -104,7 +104,7 @@ pub fn Kicker.propose(self, milliradians: F64) -> Proposal? {
 fn Kicker.to_six_places(self, milliradians: F64) -> Text? {
   var setting = milliradians.clamp(-@reach(), @reach())
   loop {
-    printed = six_places(setting)
+    printed = kick_text(setting)
     if is_within(try read_milliradians(printed), @limit) { return printed }
 
     // Past a million radians, converting to mrad and back can gain more than the last place.

@@ -102,7 +102,7 @@ test "a kicker gets the nearest whole step that it can take, in any unit" (
   )
   seventh_place = each(-0.4, 0.4)  // This is rounded away first, so it never decides a tie.
   expect kicker.propose((F64(wanted) + seventh_place) / 1e6)?.printed
-    == six_places(F64(model_setting(wanted, step, limit)) / 1e6)
+    == units.six_places(F64(model_setting(wanted, step, limit)) / 1e6)
 }
 
 test "a kicker is at its limit just when it can't be asked for any more" (

@@ -5,7 +5,7 @@ import ./optics { Beam, Transfer }
 import ./steering { Plan }
 import ./steps { Step }
 import ./tracking { Reading }
-import ./units { Micrometers, Quantity, meters_text, six_places }
+import ./units { Micrometers, Quantity, kick_text, meters_text, six_places }
 
 // Lists every element, in the order that the beam meets them.
 pub fn expanded(name: Str, line: [Element]) -> Text {
@@ -81,7 +81,7 @@ pub fn steered(plan: Plan) -> Text {
   var settings: List<List<Text>> = [["kicker", "now (mrad)", "new (mrad)"]]
   for proposal in plan.proposals {
     kicker = proposal.kicker
-    settings.push([kicker.name, six_places(kicker.milliradians()), proposal.printed])
+    settings.push([kicker.name, kick_text(kicker.milliradians()), proposal.printed])
   }
 
   var positions: List<List<Text>> = [["monitor", "now (mm)", "want (mm)", "after (mm)"]]
