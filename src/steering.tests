@@ -110,19 +110,26 @@ fn Model.best(self) -> List<F64> {
     if [0, 1, 2].any(i => sides[i] != 0.0 and @dials[i].limit() is none) { continue }
     loose = [0, 1, 2].filter(i => sides[i] == 0.0)
     start = List.filled_by(3, i => Wide(if loose.has(i) { 0.0 } else { sides[i] * limits[i] }))
-    kicks = @relaxed(start, loose).map(kick => kick.float())
+    kicks = @relaxed(start, loose)
     var fault = 0.0
     for i, kick in kicks {
-      fault = max(fault, kick.abs() - limits[i])
+      limit = @dials[i].limit() else continue
+      fault = max(fault, beyond(limit, kick.float().sign(), kick))
       if not loose.has(i) {
-        fault = max(fault, limits[i] - sides[i] * @relaxed(start, loose + [i])[i].float())
+        fault = max(fault, -beyond(limit, sides[i], @relaxed(start, loose + [i])[i]))
       }
     }
 
-    if fault < least { (best, least) = (kicks, fault) }
+    if fault < least { (best, least) = (kicks.map(kick => kick.float()), fault) }
   }
 
   best
+}
+
+// Returns how far a kick is past its limit on one side. Heavy goals can make that as little as
+// 1e-20.
+fn beyond(limit: F64, side: F64, kick: Wide) -> F64 {
+  kick.times(Wide(side)).minus(Wide(limit)).float()
 }
 
 // Returns the least distance from a setting to a whole number of steps that's within the limit.
@@ -256,6 +263,16 @@ test "kickers or goals that are half an oscillation apart get the best settings 
   parts: List<Part> = [half, :h2, half, :h3, :gap, :screen, half]
   heavy = wishes.map(wish => Wish { ..wish, weight: 1_000_001 - wish.weight })
   check_steering(parts, dials, [none, heavy[0], none], heavy[1], 0.001)
+}
+
+test "heavy goals that can be met with every kicker at a limit still get the least change" {
+  check_steering(
+    [:cells, :h2, :cells, :h3, :gap, :screen, :cells],
+    [Dial { now: -1, spare: 2 }, Dial { now: 3, spare: 1 }, Dial { now: 1, spare: 3 }],
+    [none, Wish { seen: 3, want: -1, weight: 1_000_000 }, none],
+    Wish { seen: -3, want: 1, weight: 1_000_000 },
+    0.001,
+  )
 }
 
 type Exponent = Int where -40 <= it <= 40
