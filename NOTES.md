@@ -20,12 +20,11 @@ None.
 9. No kick beyond its limit is ever accepted or proposed, and `predict` accepts every setting that
    `steer` prints.
 10. No other settings within the limits have a smaller sum, up to rounding, than those that `steer`
-    finds before it puts them on whole steps.
+    finds before it puts them on whole steps. Effects that README.md doesn't count are taken as 0.
 11. Steering changes only the free kickers.
 12. Every setting that `steer` proposes for a kicker with a step is a whole number of its steps, to
     the six places printed.
-13. A step never changes what `predict` prints, and a file with no steps gets the same answers as
-    it did before there were steps.
+13. A step never changes what `predict` prints, or the setting of any other kicker.
 14. A kicker that can't move the beam at any goal keeps its setting, apart from rounding to six
     places and to its steps.
 15. `steer` never proposes settings that raise the weighted rms miss by more than 0.001 mm without

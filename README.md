@@ -81,7 +81,8 @@ than 0.001 mm larger after, the output ends with this line, and the exit code is
     warning: the new settings make the miss worse
 
 GOALS has 1 to 1,000 monitors, one on each line, named just as `predict` prints them. Blank lines
-and `#` comments are skipped. Either file may be `-`, but not both.
+and `#` comments are skipped. Either file may be `-`, but not both. Leave a broken monitor out of
+GOALS: without `seen`, its prediction is used as if it had been measured.
 
 | Parameter | Meaning | Default |
 |-|-|-|
@@ -98,8 +99,8 @@ miss in mm)² for each goal, and (P × change in mrad)² for each free kicker. P
 is at least 0.001 and is that by default. The last one given counts. Raise it to stop kickers
 fighting over noise. An overflow, even at a monitor with no goal, refuses the whole answer.
 
-A kicker that can't move the beam at any goal keeps its setting, whatever the weights. One that moves
-it by less than 1e-12 mm per mrad at every goal counts as such a kicker.
+A kicker that can't move the beam at any goal keeps its setting, whatever the weights. One that
+moves it by less than 1e-12 mm per mrad at every goal counts as such a kicker.
 
 If a kicker's power supply moves in steps, give it a `step`, such as `step=0.01mrad`. `steer` first
 finds the settings as above, to six places. Then each free kicker with a step gets the nearest
@@ -111,8 +112,10 @@ So with that step, H1 above would get -0.770000, and "after" and its rms would c
 - `at limit:` also names a kicker whose next whole step away from zero would be beyond its limit. So
   a kicker whose step is larger than its limit gets 0, and is named.
 
-With 300 kickers and 1,000 goals it took under a second, however many were at their limits. On lines
-of 20,000,000 elements it took up to 5 s and 3.6 GB.
+With 300 kickers and 1,000 goals it took under a second, on stable and unstable lines, however many
+were at their limits. On lines of 20,000,000 elements it took up to 5 s and 3.6 GB. Where a line
+magnifies the beam by more than about 1e10, rounding can keep `steer` from the best settings, and
+past about 1e150 it usually overflows.
 
 ## Describing a line
 
@@ -162,6 +165,7 @@ This is examples/transfer.beam:
   beamline doesn't use that kicker. It only changes what `steer` proposes: a `kick` or a `--set`
   needn't be a whole number of steps, and is used as it's given. `compile` ends the kicker's row
   with it, as in `, step=0.0001rad`.
+- A `quad` of no length is valid, but does nothing. For a thin one, use a `lens`.
 - A bend's `edge` must be less than 90 degrees either way, in any unit, even if the beamline doesn't
   use that bend. So a rectangular magnet turns by less than 180 degrees. `angle` itself has no bound.
 - An item is a name that's defined above, a group `(A B)`, a repeat `3*A` or a reversal `-A`.
@@ -235,7 +239,7 @@ are only tested.
 **Steering**
 
 It isn't proved that `steer` gives an answer, that its settings are the best or even help, or that
-its positions and rms are right. When it does answer:
+its positions, rms and warning are right. When it does answer:
 - The free kickers are just the adjustable kickers that aren't held, once each, with their own
   limits, steps and settings. Their order is only tested.
 - There's a new setting for each free kicker, and for nothing else.
@@ -255,8 +259,13 @@ its positions and rms are right. When it does answer:
 - That the reduced program agrees, up to float rounding, with a model that walks the beam through
   every element while several magnets are set. No limit on that rounding is proved.
 - That `steer` finds the least sum, and the positions that it gives. It's compared with a model that
-  tries every way to put three kickers at their limits. It computes with about 32 digits, since
-  large weights magnify rounding, but no limit on that rounding is proved.
+  tries every way to put three kickers at their limits, at any weight, and with a formula for
+  unstable lines. It computes with about 32 digits, since large weights magnify rounding, but no
+  limit on that rounding is proved.
+- That a kicker that can't move the beam at any goal keeps its setting.
+- That the warning is printed just when the weighted rms miss rises by more than 0.001 mm.
+- Which kickers `at limit:` names, and that a kick is printed alike whatever its unit.
+- That unstable lines of 300 kickers are steered within seconds.
 - That `predict` accepts the settings for 300 kickers, with and without steps, and agrees on where
   they put the beam.
 - That a `step` is refused just when it's bad, and never changes what `predict` prints.
