@@ -1,0 +1,46 @@
+import server/scenarios { run_command }
+import /src/fixtures { demo }
+import /src/main { prints, refuses, with_tool }
+
+test "expand lists the elements in beam order" with scenarios {
+  expected = """
+    demo: 10 elements, 6.000000 m
+    from (m)    to (m)
+    0.000000  0.000000  adjustable  K
+    0.000000  2.000000  drift       D
+    2.000000  2.000000  fixed       L
+    2.000000  2.000000  monitor     M
+    2.000000  4.000000  drift       D
+    4.000000  4.000000  fixed       L
+    4.000000  4.000000  monitor     M
+    4.000000  4.000000  monitor     M
+    4.000000  4.000000  fixed       L
+    4.000000  6.000000  drift       D
+    """
+  with_tool(() => {
+    expect run_command("expand demo") == prints(expected)
+    expect run_command("expand -", input: demo) == prints(expected)
+  })
+}
+
+test "a monitor is placed in a drift, or refused with the reason" with scenarios {
+  line = "drift D length=1m quad Q length=1m k=1 beamline x (D Q) monitor S"
+  expected = """
+    x: 4 elements, 2.000000 m
+    from (m)    to (m)
+    0.000000  0.250001  drift       D
+    0.250001  0.250001  monitor     S
+    0.250001  1.000000  drift       D
+    1.000000  2.000000  fixed       Q
+    """
+  with_tool(() => {
+    expect run_command("expand -", input: "{line} at=250001um") == prints(expected)
+    expect run_command("expand -", input: "{line} at=1.5m") == refuses(
+      1,
+      "monitor S at 1.500000 m is inside Q, which runs from 1.000000 to 2.000000 m "
+        + "and can't be split",
+    )
+    expect run_command("expand -", input: "{line} at=3m")
+      == refuses(1, "monitor S at 3.000000 m is past the line's end at 2.000000 m")
+  })
+}
