@@ -36,6 +36,16 @@ test "a bend with an impossible face is refused, even if it isn't used" with sce
   })
 }
 
+test "a bend's angle is checked before its edge" with scenarios {
+  line = "monitor M\nbend B length=1m angle=5 edge=95deg\nbeamline L (B M)\n"
+  with_tool(() => {
+    expect run_command("compile -", input: line) == refuses(
+      1,
+      "<stdin>:2:18: angle must be an angle in rad, mrad, urad or deg, such as 0.5mrad",
+    )
+  })
+}
+
 test "a bad step is a mistake in the file, even if it isn't used" with scenarios {
   step = each("0.0009urad", "0mrad", "-0.1mrad", "0.1", "1mm", "1e999rad")
   line = """

@@ -29,6 +29,30 @@ test "a fixed kick is combined into its stretch" with scenarios {
   })
 }
 
+test "a reversed section's kick is combined in its new place" with scenarios {
+  line = """
+    kicker K length=0m kick=1mrad
+    drift D length=2m
+    lens F power=0.25
+    adjustable lens G power=-0.5
+    monitor M
+    line half (K D F M)
+    beamline L (half G -half 5*D)
+    """
+  expected = """
+    L: 14 elements in 5 steps, 14.000000 m
+     from (m)     to (m)
+     0.000000   2.000000  map     [1 2; -0.25 0.5] + [0.002; 0.0005]  # K D F
+     2.000000   2.000000  read    M[1]
+     2.000000   2.000000  adjust  G  # lens, nominal power=-0.5
+     2.000000   2.000000  read    M[2]
+     2.000000  14.000000  map     [-2 12; -0.25 1] + [0.01; 0.001]  # F ... D, 8 elements
+    """
+  with_tool(() => {
+    expect run_command("compile -", input: line) == prints(expected)
+  })
+}
+
 test "a matrix that overflows is refused" with scenarios {
   line = "quad Q length=1m k=-1 monitor M beamline x (Q M 1000*Q)"
   with_tool(() => {

@@ -44,3 +44,36 @@ test "a monitor is placed in a drift, or refused with the reason" with scenarios
       == refuses(1, "monitor S at 3.000000 m is past the line's end at 2.000000 m")
   })
 }
+
+test "monitors are placed in and between a section and its mirror image" with scenarios {
+  line = """
+    drift D length=1m
+    quad Q length=50cm k=0.4
+    adjustable kicker H length=0m kick=0mrad
+    monitor M
+    monitor Z at=1.5m
+    monitor A at=1500mm
+    monitor S at=2250001um
+    line cell (H D Q M)
+    beamline L length=3m (-cell cell)
+    """
+  expected = """
+    L: 12 elements, 3.000000 m
+    from (m)    to (m)
+    0.000000  0.000000  monitor     M
+    0.000000  0.500000  fixed       Q
+    0.500000  1.500000  drift       D
+    1.500000  1.500000  adjustable  H
+    1.500000  1.500000  adjustable  H
+    1.500000  1.500000  monitor     Z
+    1.500000  1.500000  monitor     A
+    1.500000  2.250001  drift       D
+    2.250001  2.250001  monitor     S
+    2.250001  2.500000  drift       D
+    2.500000  3.000000  fixed       Q
+    3.000000  3.000000  monitor     M
+    """
+  with_tool(() => {
+    expect run_command("expand -", input: line) == prints(expected)
+  })
+}

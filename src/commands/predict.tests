@@ -41,6 +41,17 @@ test "monitors at one distance keep the file's order, whatever their names" with
   })
 }
 
+test "a monitor that's a micrometer inside a magnet is refused" with scenarios {
+  line = "drift D length=1m\nquad Q length=1m k=1\nmonitor S at=1000001um\nbeamline L (D Q D)\n"
+  with_tool(() => {
+    expect run_command("predict -", input: line) == refuses(
+      1,
+      "monitor S at 1.000001 m is inside Q, which runs from 1.000000 to 2.000000 m "
+        + "and can't be split",
+    )
+  })
+}
+
 test "a bend with a steep face is predicted" with scenarios {
   line = "bend B length=1m angle=6deg edge=89deg monitor M beamline L (B M)"
   expected = """

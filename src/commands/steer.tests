@@ -44,6 +44,40 @@ test "measured and predicted goals are weighed together, on the machine as it's 
   })
 }
 
+test "steering sees through every kind of element" with scenarios {
+  line = """
+    drift D length=1.2m
+    adjustable kicker H1 length=200mm kick=0.1mrad
+    adjustable kicker H2 length=0m kick=0mrad
+    adjustable quad QA length=0.5m k=0.2
+    quad Q length=2m k=-0.3
+    bend B length=1.5m edge=-7deg angle=-250mrad
+    matrix X length=40cm r11=0.9 r12=0.3 r21=-0.1 r22=1.1
+    lens F power=0.35
+    kicker K length=0.3m kick=0.2mrad
+    monitor M
+    monitor S at=0.7m
+    line arc (Q D B X F K)
+    beamline L (H1 D H2 QA arc M -arc M)
+    """
+  expected = """
+    kicker  now (mrad)  new (mrad)
+    H1        0.100000    0.201376
+    H2        0.000000   -0.212013
+
+    monitor   now (mm)  want (mm)  after (mm)
+    S         0.060000   0.100000    0.120826
+    M[1]      1.500000   0.000000    0.827705
+    M[2]     -2.000000   0.000000    0.234832
+
+    rms miss: 1.443560 mm now, 0.496882 mm after
+    """
+  with_tool(() => {
+    expect steer(line, "M[2] seen=-2mm\rS want=0.1mm weight=5\r\nM[1] seen=1.5mm", "--set QA=0.6")
+      == prints(expected)
+  })
+}
+
 test "a held kicker stays, and copies of a kicker pay the penalty once" with scenarios {
   line = """
     drift D length=1m
@@ -166,6 +200,32 @@ test "a kicker that's imaged onto its monitor stays where it is" with scenarios 
   })
 }
 
+test "bends image one kicker exactly, and another that's a micrometer away can help"
+    with scenarios {
+  line = """
+    adjustable kicker H1 length=0m kick=0.4mrad limit=2mrad
+    adjustable kicker H2 length=0m kick=0mrad limit=2mrad
+    bend B length=1m angle=60deg
+    drift U length=1um
+    monitor M
+    beamline L (H2 U H1 3*B M)
+    """
+  expected = """
+    kicker  now (mrad)  new (mrad)
+    H2        0.000000    2.000000
+    H1        0.400000    0.400000
+
+    monitor  now (mm)  want (mm)  after (mm)
+    M        5.000000   0.000000    4.999998
+
+    rms miss: 5.000000 mm now, 4.999998 mm after
+    at limit: H2
+    """
+  with_tool(() => {
+    expect steer(line, "M seen=5mm weight=1e6\n") == prints(expected)
+  })
+}
+
 test "kickers whose equal kicks cancel share the work" with scenarios {
   weight = each("1", "100000", "1000000", "1e6")
   expected = """
@@ -232,6 +292,22 @@ test "steer exits with 2 for a mistake in its goals or its settings" with scenar
       == refuses(2, "H1 is set beyond its limit of 0.001rad")
     expect steer(two_kickers(), "M[1]", "--hold H1 --hold H2")
       == refuses(2, "there are no free kickers to steer with")
+  })
+}
+
+test "a mistake in goals from standard input has its line, however lines end" with scenarios {
+  line = """
+    adjustable kicker H length=0m kick=0mrad
+    drift D length=1m
+    monitor M
+    beamline L (H 2*(D M))
+    """
+  with_tool(() => {
+    write_file("line.beam", line)
+    expect run_command(
+      "steer line.beam -",
+      input: "M[2] seen=1mm\r# again\r\n  M[2] want=1mm\nM[3]\n",
+    ) == refuses(2, "<stdin>:3:3: M[2] already has a goal")
   })
 }
 

@@ -163,6 +163,31 @@ test "a kicker that has run out of steps is named, and one with a step left isn'
   })
 }
 
+test "a limit that rounds to 0 is reached, and so is the last step in degrees" with scenarios {
+  line = """
+    drift D length=1m
+    adjustable kicker A length=0m kick=0rad limit=0.0004urad
+    adjustable kicker B length=0m kick=0deg limit=900urad step=0.02deg
+    adjustable kicker C length=0m kick=0.3mrad
+    monitor M
+    beamline L (A D B D C D M)
+    """
+  expected = """
+    kicker  now (mrad)  new (mrad)
+    A         0.000000    0.000000
+    B         0.000000   -0.698132
+
+    monitor  now (mm)  want (mm)  after (mm)
+    M        4.000000   0.000000    2.603736
+
+    rms miss: 4.000000 mm now, 2.603736 mm after
+    at limit: A B
+    """
+  with_tool(() => {
+    expect steer(line, "M seen=4mm\n", "--hold C --hold C") == prints(expected)
+  })
+}
+
 test "a kicker whose step is larger than its limit is named, before any warning" with scenarios {
   line = """
     drift D length=1m
