@@ -1,6 +1,7 @@
 // Compares the whole compiler, from text to readings, with a model that shares no code with it. The
 // model has no matrices: it walks the beam through the sections a millimeter at a time.
 import tasks
+import ./fixtures { program_of }
 import ./knobs
 import ./optics { Beam }
 import ./report
@@ -148,11 +149,11 @@ test "the reduced program predicts what a walk through every element does" (
   for part in parts { model.meet(part, dials) }
   model.look_for_wanted()
   if not model.wanted.all(((name, _)) => model.seen.any(seen => seen.name == name)) {
-    expect compile(parser.parse(text)) fails monitors.Misplaced(_)
+    expect program_of(text) fails monitors.Misplaced(_)
     return
   }
 
-  program = compile(parser.parse(text))
+  program = program_of(text)
   settings = knobs.read_settings(program, dials.typed(parts))
   readings = tracking.predict(program, settings, Beam { position: 1.0, angle: 0.5 })
   expect readings.size == model.seen.size

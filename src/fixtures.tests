@@ -1,4 +1,8 @@
 // What several files of tests share.
+import ./compiler
+import ./parser
+import ./steps { Step }
+
 pub const transfer_beam: Str = embed "../examples/transfer.beam"
 pub const measured_goals: Str = embed "../examples/measured.goals"
 
@@ -21,3 +25,6 @@ pub fn two_kickers(first: Str = "kick=0mrad limit=1mrad", meters: Int = 2) -> Te
     beamline L (H1 {meters}*D M H2 {meters}*D M)
     """
 }
+
+// Compiles the text of a beamline file.
+pub fn program_of(text: Str) -> List<Step> { compiler.compile(parser.parse(text)) }

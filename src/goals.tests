@@ -1,10 +1,10 @@
-import ./compiler
+import ./fixtures { program_of }
 import ./optics { Beam }
 import ./report
 import ./tracking
 
 fn line_of(items: Str) -> List<Step> {
-  compiler.compile(parser.parse("drift D length=1m monitor M monitor N beamline x ({items})"))
+  program_of("drift D length=1m monitor M monitor N beamline x ({items})")
 }
 
 fn refusal(text: Str, items: Str = "M D N M") -> Text {

@@ -1,5 +1,4 @@
-import ./compiler
-import ./parser
+import ./fixtures { program_of }
 
 const line = """
   adjustable kicker A length=0m kick=1rad limit=4rad
@@ -12,7 +11,7 @@ const line = """
   """
 
 fn free_in(text: Str, held: [Text]) -> List<Kicker> {
-  free(compiler.compile(parser.parse(text)), Map.of_pairs([("A", -4.0)]), held)
+  free(program_of(text), Map.of_pairs([("A", -4.0)]), held)
 }
 
 test "the free kickers are listed once each, as the beam first meets them" {

@@ -1,9 +1,8 @@
-import ./compiler
-import ./parser
+import ./fixtures { program_of }
 
 // What `compile` prints for each step of a line that's under 10 m, without the distances.
 fn steps_of(text: Str) -> List<Text> {
-  printed = reduced("x", compiler.compile(parser.parse(text)))
+  printed = reduced("x", program_of(text))
   printed.lines()[2..].map(row => "{row["0.000000  0.000000  ".size..]}")
 }
 

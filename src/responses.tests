@@ -1,6 +1,5 @@
-import ./compiler
+import ./fixtures { program_of }
 import ./optics { Beam }
-import ./parser
 
 const definitions = """
   drift gap length=700mm
@@ -18,7 +17,7 @@ type Parts = List<Part> where it.size <= 20
 
 test "a response is what one more radian does to the prediction" (parts: Parts, skipped: Set<u8>) {
   items = parts.map(part => part.name).join(" ")
-  program = compiler.compile(parser.parse("{definitions} beamline x (2*({items} screen) thin)"))
+  program = program_of("{definitions} beamline x (2*({items} screen) thin)")
   settings: Settings = Map.of_pairs([("thick", -0.002), ("thin", 0.004), ("squeeze", 0.8)])
   incoming = Beam { position: 0.003, angle: -0.001 }
   before = tracking.predict(program, settings, incoming)
@@ -41,8 +40,7 @@ test "a response is what one more radian does to the prediction" (parts: Parts, 
 test "magnifying a centered beam before the first kicker isn't an overflow" {
   text = "{definitions} beamline x (9*squeeze thin gap screen)"
   settings: Settings = Map.of_pairs([("squeeze", -1e6)])
-  expect of_kickers(compiler.compile(parser.parse(text)), settings, ["thin"], [0])
-    == [[Wide(7.0).over(Wide(10.0))]]
+  expect of_kickers(program_of(text), settings, ["thin"], [0]) == [[Wide(7.0).over(Wide(10.0))]]
 }
 
 test "a kicker has no effect only if it's under 1e-12 mm per mrad at every reading" {
@@ -51,26 +49,26 @@ test "a kicker has no effect only if it's under 1e-12 mm per mrad at every readi
     ("-1e-12", "0.5", [-1e-12, -0.5e-12]),
     ("1e-20", "1e20", [1e-20, 1.0]),
   )
-  program = compiler.compile(parser.parse("""
+  program = program_of("""
     {definitions}
     matrix slight length=0m r11=1 r12={first} r21=0 r22=1
     matrix magnify length=0m r11={gain} r12=0 r21=0 r22=1
     beamline x (thin slight screen magnify screen)
-    """))
+    """)
   expect of_kickers(program, Map(), ["thin"], [0, 1]).map(row => row[0].float()) == expected
 }
 
 test "an image counts as one when its strength is rounded to a float's digits" {
-  program = compiler.compile(parser.parse("""
+  program = program_of("""
     {definitions}
     drift arm length=6m lens third power=0.3333333333333333 quad half length=1m k=9.869604401089358
     beamline x (thin {each("arm third arm", "half")} screen)
-    """))
+    """)
   expect of_kickers(program, Map(), ["thin"], [0]) == [[Wide(0.0)]]
 }
 
 test "each piece of a split drift has its own length" {
   text = "{definitions} monitor cut at=0.1m beamline x (thin gap screen gap screen)"
-  rows = of_kickers(compiler.compile(parser.parse(text)), Map(), ["thin"], [0, 1, 2])
+  rows = of_kickers(program_of(text), Map(), ["thin"], [0, 1, 2])
   expect rows.map(row => row[0].float()) == [0.1, 0.7, 1.4]
 }

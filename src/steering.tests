@@ -1,8 +1,7 @@
 // Compares steering with a model that's written from its definition. The model walks the beam
 // through each element, and tries every way to put the kickers at their limits.
 import decimal
-import ./compiler
-import ./parser
+import ./fixtures { program_of }
 import ./report
 
 // The last three are each half an oscillation, which negates the beam's position and angle.
@@ -178,7 +177,7 @@ fn check_steering(
 ) {
   var line: List<Part> = [:held, :h1, :gap, :screen, :h2, :h3]
   line += parts + [:screen]
-  program = compiler.compile(parser.parse(beamline_text(line, dials, step_sizes)))
+  program = program_of(beamline_text(line, dials, step_sizes))
   var wishes = List.filled_by(parts.count(part => part is :screen) + 1, i => earlier[i % 3])
   wishes.push(last)
   var text = ""
@@ -285,13 +284,13 @@ test "a kicker that can't move the beam at any goal keeps its setting" (
 ) {
   // In each of these, the kicker is imaged onto the end, or its copies cancel each other.
   items = each("h1 cells", "h1 arc", "h1 mirror", "h1 near image far", "h1 arc h1 gap")
-  program = compiler.compile(parser.parse("""
+  program = program_of("""
     {definitions}
     adjustable kicker h1 length=0m kick={now}mrad adjustable kicker h2 length=0m kick=0mrad
     drift near length=3000m lens image power=0.0005 drift far length=6000m
     matrix magnify length=0m r11=1e{gain} r12=0 r21=0 r22=1
     beamline x (h2 gap {items} magnify screen cells screen)
-    """))
+    """)
   wanted = goals.parse("screen[1] seen={seen}mm weight={weight}\nscreen[2] seen=1mm", program)
   plan = steer(program, Map(), Beam {}, kickers.free(program, Map(), []), wanted, 0.001)
   expect plan.proposals[1].printed == "{now}.000000"
@@ -317,7 +316,7 @@ test "an unstable line gets its best settings, however much it magnifies" (
     wishes.add("M[{i + 1}] want={want}mm weight=1000\n")
   }
 
-  program = compiler.compile(parser.parse("{text} beamline x ({cells})"))
+  program = program_of("{text} beamline x ({cells})")
   free = kickers.free(program, Map(), [])
   plan = steer(program, Map(), Beam {}, free, goals.parse(wishes, program), 0.001)
 
@@ -340,10 +339,10 @@ test "the warning is for a rise of more than 0.001 mm, at any size of miss or we
   // Its step sends the kicker to 0, which adds this many mm to the miss.
   (rise, is_too_much) = each(("0.001", false), ("0.001000001", true))
   (sign, opposite, weight) = each(("", "-", "1e-300"), ("-", "", "1e6"))
-  program = compiler.compile(parser.parse("""
+  program = program_of("""
     adjustable kicker H length=0m kick={opposite}{rise}mrad limit=1mrad step=2mrad
     drift D length=0.1m monitor M beamline x (H 10*D M)
-    """))
+    """)
   wanted = goals.parse("M seen={sign}{digits}e{exponent}mm weight={weight}", program)
   plan = steer(program, Map(), off_axis, kickers.free(program, Map(), []), wanted, 0.001)
   expect warns(plan) == is_too_much
@@ -361,9 +360,8 @@ test "a kick that's left alone is shown to the nearest sixth place, in any unit"
   size = "{whole}.{fraction}{each("e-9rad", "e-6mrad", "e-3urad")}"
   kick = if is_negative { "-{size}" } else { size }
   limit = if is_limited { "limit={size}" } else { "" }
-  program = compiler.compile(
-    parser.parse("adjustable kicker H length=0m kick={kick} {limit} monitor M beamline x (M H)")
-  )
+  program =
+    program_of("adjustable kicker H length=0m kick={kick} {limit} monitor M beamline x (M H)")
   free = kickers.free(program, Map(), [])
   printed = report.steered(steer(program, Map(), Beam {}, free, goals.parse("M", program), 0.001))
   expected = decimal.text(if is_negative { -nearest } else { nearest }, 6)

@@ -1,8 +1,7 @@
-import ./compiler
-import ./parser
+import ./fixtures { program_of }
 
 fn positions(text: Str, settings: [(Text, F64)], incoming: Beam = Beam {}) -> List<F64> {
-  program = compiler.compile(parser.parse("drift D length=2m monitor M {text}"))
+  program = program_of("drift D length=2m monitor M {text}")
   predict(program, Map.of_pairs(settings), incoming).map(reading => reading.beam.position)
 }
 
@@ -16,7 +15,7 @@ test "a setting replaces the nominal strength, and is only seen downstream" {
 fn readings_behind(magnet: Str, settings: [(Text, F64)]) -> List<Reading> {
   text = "{magnet} drift D length=2m monitor M beamline x (X M D M X M)"
   incoming = Beam { position: 0.003, angle: -0.001 }
-  predict(compiler.compile(parser.parse(text)), Map.of_pairs(settings), incoming)
+  predict(program_of(text), Map.of_pairs(settings), incoming)
 }
 
 test "an adjustable magnet reads just as a fixed one of the same strength" (eighths: i8) {
