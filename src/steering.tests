@@ -1,145 +1,31 @@
-// Compares steering with a model that's written from its definition. The model walks the beam
-// through each element, and tries every way to put the kickers at their limits.
+// Compares steering with the model in steering_model.tests, and with lines whose answers are known.
 import decimal
 import ./fixtures { program_of }
 import ./report
+import ./steering_model { Dial, Model, Part, Positive, Small, Weight, Wish, distance_to_step }
 
-// The last three are each half an oscillation, which negates the beam's position and angle.
-type Part = gap | h1 | h2 | h3 | held | focus | bump | screen | cells | arc | mirror
-type Parts = List<Part> where it.size <= 10
-type Small = Int where -3 <= it <= 3
-type Positive = Int where 1 <= it <= 3
-type Weight = Int where 1 <= it <= 1_000_000
-
-// These are in mm and mrad. A kicker's limit is `spare` quarters of a mrad beyond its setting.
-data Wish { seen: Small?, want: Small, weight: Weight }
-data Dial { now: Small, spare: Positive? }
-
-fn Dial.limit(self) -> F64? { F64(@now.abs()) + F64(try @spare) / 4.0 }
-
+// These are in the order of a Model's dials.
 const names: List<Text> = ["h1", "h2", "h3"]
-const off_axis = Beam { position: 0.002, angle: -0.001 }
+const off_axis = Beam { position: 0.002, angle: -0.001 }  // The model's beam comes in like this.
 
-data Model { line: List<Part>, dials: [Dial; 3], wishes: List<Wish?>, penalty: F64 }
+type Parts = List<Part> where it.size <= 10
+type Exponent = Int where -40 <= it <= 40
 
-fn Model.now(self) -> List<Wide> { @dials.map(dial => Wide(F64(dial.now))) }
-
-fn Model.predict(self, kicks: [Wide]) -> List<Wide> {
-  var position = Wide(2.0), angle = Wide(-1.0), readings = List<Wide>()
-  for part in @line {
-    if part is :cells | :arc | :mirror {
-      (position, angle) = (position.times(Wide(-1.0)), angle.times(Wide(-1.0)))
-    }
-
-    (millimeters, kick) = match part {
-      :gap => (1000.0, Wide(0.0))
-      :h1 => (0.0, kicks[0])
-      :h2 => (200.0, kicks[1])
-      :h3 => (400.0, kicks[2])
-      :held => (0.0, Wide(0.4))
-      :focus => (0.0, position.times(Wide(-0.25)))
-      :bump => (0.0, Wide(0.3))
-      :screen | :cells | :arc | :mirror => (0.0, Wide(0.0))
-    }
-
-    half_length = Wide(millimeters).over(Wide(2000.0))
-    position = position.plus(angle.times(half_length))
-    angle = angle.plus(kick)
-    position = position.plus(angle.times(half_length))
-    if part is :screen { readings.push(position) }
-  }
-
-  readings
+// Steers the beamline in `line` toward the goals in `wanted`, which are the texts of two files.
+fn plan_for(
+  line: Str,
+  wanted: Str,
+  incoming: Beam = Beam {},
+  settings: Settings = Map(),
+  held: List<Text> = [],
+  penalty: Penalty = 0.001,
+) -> Plan {
+  program = program_of(line)
+  free = kickers.free(program, settings, held)
+  steer(program, settings, incoming, free, goals.parse(wanted, program), penalty)
 }
 
-// Returns each goal's weight, and its miss with these settings.
-fn Model.misses(self, kicks: [Wide]) -> List<(Wide, Wide)> {
-  (before, after) = (@predict(@now()), @predict(kicks))
-  var misses = List<(Wide, Wide)>()
-  for i, drawn in @wishes {
-    wish = drawn else continue
-    now = wish.seen.map(seen => Wide(F64(seen))) else before[i]
-    change = after[i].minus(before[i])
-    misses.push((Wide(F64(wish.weight)), now.plus(change).minus(Wide(F64(wish.want)))))
-  }
-
-  misses
-}
-
-fn Model.weighted_rms(self, kicks: [Wide]) -> F64 {
-  misses = @misses(kicks)
-  weights = misses.map(((weight, _)) => weight)
-  weighted = misses.map(((weight, miss)) => weight.times(miss))
-  dot(weighted, weighted).over(dot(weights, weights)).float().sqrt()
-}
-
-// The sum is that of the squares of these.
-fn Model.terms(self, kicks: [Wide]) -> List<Wide> {
-  now = @now()
-  @misses(kicks).map(((weight, miss)) => weight.times(miss))
-    + List.filled_by(3, i => Wide(@penalty).times(kicks[i].minus(now[i])))
-}
-
-fn dot(a: [Wide], b: [Wide]) -> Wide {
-  var total = Wide(0.0)
-  for i, number in a { total = total.plus(number.times(b[i])) }
-  total
-}
-
-// Returns the best settings if only the `loose` kickers move, and they have no limits. The others'
-// best settings, and so the terms, follow a straight line as the first of them moves.
-fn Model.relaxed(self, kicks: [Wide], loose: [Int]) -> List<Wide> {
-  first = loose.first() else return kicks
-  var moved = copy kicks
-  moved[first] = moved[first].plus(Wide(1.0))
-  (a, b) = (@relaxed(kicks, loose[1..]), @relaxed(moved, loose[1..]))
-  (at_a, at_b) = (@terms(a), @terms(b))
-  slope = List.filled_by(at_a.size, i => at_b[i].minus(at_a[i]))
-  excess = dot(at_a, slope).over(dot(slope, slope))
-  List.filled_by(3, i => a[i].minus(excess.times(b[i].minus(a[i]))))
-}
-
-// In the right choice, no loose kicker is past its limit, and no other would leave its limit if it
-// were let loose. Comparing the sums wouldn't do, since they can differ by less than they round.
-fn Model.best(self) -> List<F64> {
-  limits = @dials.map(dial => dial.limit() else F64.infinity())
-  var best = List<F64>(), least = F64.infinity()
-  for choice in 0..27 {
-    sides = [choice % 3 - 1, choice / 3 % 3 - 1, choice / 9 - 1].map(side => F64(side))
-    if [0, 1, 2].any(i => sides[i] != 0.0 and @dials[i].limit() is none) { continue }
-    loose = [0, 1, 2].filter(i => sides[i] == 0.0)
-    start = List.filled_by(3, i => Wide(if loose.has(i) { 0.0 } else { sides[i] * limits[i] }))
-    kicks = @relaxed(start, loose)
-    var fault = 0.0
-    for i, kick in kicks {
-      limit = @dials[i].limit() else continue
-      fault = max(fault, beyond(limit, kick.float().sign(), kick))
-      if not loose.has(i) {
-        fault = max(fault, -beyond(limit, sides[i], @relaxed(start, loose + [i])[i]))
-      }
-    }
-
-    if fault < least { (best, least) = (kicks.map(kick => kick.float()), fault) }
-  }
-
-  best
-}
-
-// Returns how far a kick is past its limit on one side. Heavy goals can make that as little as
-// 1e-20.
-fn beyond(limit: F64, side: F64, kick: Wide) -> F64 {
-  kick.times(Wide(side)).minus(Wide(limit)).float()
-}
-
-// Returns the least distance from a setting to a whole number of steps that's within the limit.
-fn distance_to_step(setting: F64, step: F64, limit: F64?) -> F64 {
-  below = (setting / step).floor()
-  reachable =
-    [below * step, (below + 1.0) * step].filter(kick => kick.abs() <= (limit else F64.infinity()))
-  reachable.map(kick => (kick - setting).abs()).min_by(distance => distance)
-    else panic("the setting is beyond its limit")
-}
-
+// These are the model's parts as a file would describe them.
 const definitions = """
   drift gap length=1m kicker bump length=0m kick=0.3mrad monitor screen
   adjustable kicker held length=0m kick=0mrad adjustable lens focus power=3
@@ -177,7 +63,6 @@ fn check_steering(
 ) {
   var line: List<Part> = [:held, :h1, :gap, :screen, :h2, :h3]
   line += parts + [:screen]
-  program = program_of(beamline_text(line, dials, step_sizes))
   var wishes = List.filled_by(parts.count(part => part is :screen) + 1, i => earlier[i % 3])
   wishes.push(last)
   var text = ""
@@ -190,8 +75,8 @@ fn check_steering(
   model = Model { line, dials, wishes, penalty }
   var settings: Settings = Map.of_pairs([("held", 0.0004), ("focus", 0.25)])
   for i, name in names { settings[name] = F64(dials[i].now) / 1000.0 }
-  free = kickers.free(program, settings, ["held"])
-  plan = steer(program, settings, off_axis, free, goals.parse(text, program), penalty)
+  plan =
+    plan_for(beamline_text(line, dials, step_sizes), text, off_axis, settings, ["held"], penalty)
   expect plan.proposals.map(proposal => proposal.kicker.name) == names
   printed = plan.proposals.filter_map(proposal => proposal.printed.to_float())
   best = model.best()
@@ -274,8 +159,6 @@ test "heavy goals that can be met with every kicker at a limit still get the lea
   )
 }
 
-type Exponent = Int where -40 <= it <= 40
-
 test "a kicker that can't move the beam at any goal keeps its setting" (
   now: Small,
   seen: i32,
@@ -284,15 +167,14 @@ test "a kicker that can't move the beam at any goal keeps its setting" (
 ) {
   // In each of these, the kicker is imaged onto the end, or its copies cancel each other.
   items = each("h1 cells", "h1 arc", "h1 mirror", "h1 near image far", "h1 arc h1 gap")
-  program = program_of("""
+  line = """
     {definitions}
     adjustable kicker h1 length=0m kick={now}mrad adjustable kicker h2 length=0m kick=0mrad
     drift near length=3000m lens image power=0.0005 drift far length=6000m
     matrix magnify length=0m r11=1e{gain} r12=0 r21=0 r22=1
     beamline x (h2 gap {items} magnify screen cells screen)
-    """)
-  wanted = goals.parse("screen[1] seen={seen}mm weight={weight}\nscreen[2] seen=1mm", program)
-  plan = steer(program, Map(), Beam {}, kickers.free(program, Map(), []), wanted, 0.001)
+    """
+  plan = plan_for(line, "screen[1] seen={seen}mm weight={weight}\nscreen[2] seen=1mm")
   expect plan.proposals[1].printed == "{now}.000000"
 }
 
@@ -316,9 +198,7 @@ test "an unstable line gets its best settings, however much it magnifies" (
     wishes.add("M[{i + 1}] want={want}mm weight=1000\n")
   }
 
-  program = program_of("{text} beamline x ({cells})")
-  free = kickers.free(program, Map(), [])
-  plan = steer(program, Map(), Beam {}, free, goals.parse(wishes, program), 0.001)
+  plan = plan_for("{text} beamline x ({cells})", wishes)
 
   // Every goal can be met. A cell's kick follows from three positions and two numbers from its
   // matrix, and its kickers share that equally.
@@ -339,12 +219,11 @@ test "the warning is for a rise of more than 0.001 mm, at any size of miss or we
   // Its step sends the kicker to 0, which adds this many mm to the miss.
   (rise, is_too_much) = each(("0.001", false), ("0.001000001", true))
   (sign, opposite, weight) = each(("", "-", "1e-300"), ("-", "", "1e6"))
-  program = program_of("""
+  line = """
     adjustable kicker H length=0m kick={opposite}{rise}mrad limit=1mrad step=2mrad
     drift D length=0.1m monitor M beamline x (H 10*D M)
-    """)
-  wanted = goals.parse("M seen={sign}{digits}e{exponent}mm weight={weight}", program)
-  plan = steer(program, Map(), off_axis, kickers.free(program, Map(), []), wanted, 0.001)
+    """
+  plan = plan_for(line, "M seen={sign}{digits}e{exponent}mm weight={weight}", off_axis)
   expect warns(plan) == is_too_much
 }
 
@@ -360,10 +239,8 @@ test "a kick that's left alone is shown to the nearest sixth place, in any unit"
   size = "{whole}.{fraction}{each("e-9rad", "e-6mrad", "e-3urad")}"
   kick = if is_negative { "-{size}" } else { size }
   limit = if is_limited { "limit={size}" } else { "" }
-  program =
-    program_of("adjustable kicker H length=0m kick={kick} {limit} monitor M beamline x (M H)")
-  free = kickers.free(program, Map(), [])
-  printed = report.steered(steer(program, Map(), Beam {}, free, goals.parse("M", program), 0.001))
+  line = "adjustable kicker H length=0m kick={kick} {limit} monitor M beamline x (M H)"
+  printed = report.steered(plan_for(line, "M"))
   expected = decimal.text(if is_negative { -nearest } else { nearest }, 6)
   expect printed.lines()[1].words().list().join(" ") == "H {expected} {expected}"
   expect printed.ends_with("at limit: H\n") == is_limited
