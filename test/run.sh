@@ -33,26 +33,7 @@ if [ -c /dev/full ]; then
   expect_text err 'the output is incomplete'
 fi
 
-# No machine has the memory for 2^48 elements.
+# The largest beamline that can be counted, of 2^48 elements, is refused before it's expanded.
 echo 'monitor M beamline main (281474976710656*M)' > in
 expect_exit 1 "$PROGRAM" expand in
 expect_text err 'in:1:11: main has 281,474,976,710,656 elements, but the limit is 20,000,000'
-
-# Each of 10,000 lines names the one before it.
-awk 'BEGIN {
-  print "drift L0 length=1m"
-  for (i = 1; i <= 10000; i++) printf "line L%d (-L%d L0)\n", i, i - 1
-  print "beamline main (L10000)"
-}' > in
-expect_exit 0 "$PROGRAM" compile in
-expect_text out '[1 10001; 0 1]  # L0 ... L0, 10,001 elements'
-
-# The same, with each name nested 200 levels deep.
-awk 'BEGIN {
-  for (i = 1; i <= 200; i++) reversals = reversals "-"
-  print "drift L0 length=1m"
-  for (i = 1; i <= 10000; i++) printf "line L%d (%sL%d)\n", i, reversals, i - 1
-  print "beamline main (L10000)"
-}' > in
-expect_exit 0 "$PROGRAM" compile in
-expect_text out '[1 1; 0 1]  # L0'

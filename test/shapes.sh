@@ -32,6 +32,16 @@ for items in '@ D' 'D @' '-@ D' '-(D -@)' '1*@ D' 'D ((@))'; do
   expect_meters 1000001
 done
 
+# A row's summary counts every element of a chain.
+write_chain 10000 '-@ L0' @
+expect_meters 10001
+grep -qF '[1 10001; 0 1]  # D ... D, 10,001 elements' out
+
+# Each name in a chain can also be nested 200 levels deep in its own statement.
+write_chain 10000 "$(printf '%200s' '' | tr ' ' -)@" @
+expect_meters 1
+grep -qF '[1 1; 0 1]  # D' out
+
 # The way down to an element isn't walked again for each of its copies.
 for items in '@' '-@' '1*@' '-(1*(@))'; do
   for top in '1000000*@' '-500000*(@ -@)'; do
