@@ -1,9 +1,9 @@
 // The compiler's passes, put together.
 import ./elements { Element, total_length }
+import ./instructions { Instruction, covered }
 import ./monitors
 import ./optics { Transfer }
 import ./parser { Beamline }
-import ./steps { Step, covered }
 import ./units { Micrometers, meters_text }
 
 // Expands the beamline and places its monitors.
@@ -20,15 +20,15 @@ pub fn lay_out(beamline: Beamline) -> List<Element> {
   monitors.place(beamline.section.expand(), beamline.requests)
 }
 
-pub fn compile(beamline: Beamline) -> List<Step> {
+pub fn compile(beamline: Beamline) -> List<Instruction> {
   claim if succeeds { identical(covered(result), lay_out(beamline)) }
   claim if succeeds { total_length(covered(result)) == beamline.section.length }
-  claim if succeeds { steps.is_shortest(result) }
+  claim if succeeds { instructions.is_shortest(result) }
 
   // A line that can be laid out is refused only if one of its maps overflows.
-  claim if lay_out(beamline) returns line { succeeds == has_finite_maps(steps.reduce(line)) }
+  claim if lay_out(beamline) returns line { succeeds == has_finite_maps(instructions.reduce(line)) }
 
-  program = steps.reduce(lay_out(beamline))
+  program = instructions.reduce(lay_out(beamline))
   check_finite(program)
   program
 }
@@ -40,21 +40,24 @@ pub fn Overflow.message(self) -> Text {
   "the matrix from {meters_text(@start)} to {meters_text(@end)} m is too large to compute"
 }
 
-spec fn has_finite_maps(program: [Step]) -> Bool {
-  every step in program {
-    if step.action is :map(Transfer { r11, r12, r21, r22, shift }) {
+spec fn has_finite_maps(program: [Instruction]) -> Bool {
+  every instruction in program {
+    if instruction.action is :map(Transfer { r11, r12, r21, r22, shift }) {
       every entry in [r11, r12, r21, r22, shift.position, shift.angle] { entry.is_finite() }
     }
   }
 }
 
-fn check_finite(program: [Step]) {
+fn check_finite(program: [Instruction]) {
   claim succeeds == has_finite_maps(program)
 
   var start: Micrometers = 0
-  for step in program {
-    end = start + step.length()
-    if step.action is :map(transfer) and not transfer.is_finite() { fail Overflow { start, end } }
+  for instruction in program {
+    end = start + instruction.length()
+    if instruction.action is :map(transfer) and not transfer.is_finite() {
+      fail Overflow { start, end }
+    }
+
     start = end
   }
 }

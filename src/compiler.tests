@@ -43,18 +43,18 @@ fn walk(tree: Tree, is_backward: Bool, edit met: List<Part>) {
 }
 
 // The operator's settings. A lens or a quad that has none keeps its strength from `definitions`.
-data Dials { kick_mrad: i8, power_steps: i8?, k_steps: i8? }
+data Dials { kick_mrad: i8, power_dial: i8?, k_dial: i8? }
 
 fn Dials.kick(self) -> F64 { F64(@kick_mrad) / 1000.0 }
-fn Dials.power(self) -> F64 { @power_steps.map(count => F64(count) / 10_000.0) else 0.01 }
-fn Dials.k(self) -> F64 { @k_steps.map(count => F64(count) / 20.0) else -3.0 }
+fn Dials.power(self) -> F64 { @power_dial.map(count => F64(count) / 10_000.0) else 0.01 }
+fn Dials.k(self) -> F64 { @k_dial.map(count => F64(count) / 20.0) else -3.0 }
 
 // The settings as they'd be typed, for those magnets that are in the line.
 fn Dials.typed(self, parts: [Part]) -> List<(Text, Text)> {
   var given = List<(Text, Text)>()
   if parts.has(:steer) { given.push(("steer", "{@kick_mrad}mrad")) }
-  if parts.has(:focus) and @power_steps is not none { given.push(("focus", "{@power()}")) }
-  if parts.has(:squeeze) and @k_steps is not none { given.push(("squeeze", "{@k()}")) }
+  if parts.has(:focus) and @power_dial is not none { given.push(("focus", "{@power()}")) }
+  if parts.has(:squeeze) and @k_dial is not none { given.push(("squeeze", "{@k()}")) }
   given
 }
 

@@ -1,7 +1,7 @@
 // What several files of tests share.
 import ./compiler
+import ./instructions { Instruction }
 import ./parser
-import ./steps { Step }
 
 pub const transfer_beam: Str = embed "../examples/transfer.beam"
 pub const measured_goals: Str = embed "../examples/measured.goals"
@@ -27,4 +27,4 @@ pub fn two_kickers(first: Str = "kick=0mrad limit=1mrad", meters: Int = 2) -> Te
 }
 
 // Compiles the text of a beamline file.
-pub fn program_of(text: Str) -> List<Step> { compiler.compile(parser.parse(text)) }
+pub fn program_of(text: Str) -> List<Instruction> { compiler.compile(parser.parse(text)) }

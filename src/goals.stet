@@ -3,8 +3,8 @@
 //     goal = LABEL {("seen" | "want" | "weight") "=" VALUE}
 import scan { ParseError, Scanner }
 import ./attributes { Attributes }
+import ./instructions { Instruction }
 import ./parser
-import ./steps { Step }
 
 const max_goals = 1000
 const max_weight = 1_000_000
@@ -14,7 +14,7 @@ const label_ends = ascii_set_where(c => c.is_space() or c == '#')
 pub data Goal { label: Text, reading: Size, seen: F64? = none, want: F64 = 0.0, weight: F64 = 1.0 }
 
 // Returns the goals in beam order.
-pub fn parse(text: Str, program: [Step]) -> List<Goal> {
+pub fn parse(text: Str, program: [Instruction]) -> List<Goal> {
   monitors = Monitors(program)
   source = parser.with_plain_line_ends(text)
   var found = List<Goal>()
@@ -76,11 +76,11 @@ fn read_weight(input: Scanner, edit given: Attributes) -> F64 {
 // The places of each monitor's copies among a prediction's readings.
 type Monitors { copies: Map<Text, List<Size>> }
 
-fn Monitors.new(program: [Step]) -> Monitors {
+fn Monitors.new(program: [Instruction]) -> Monitors {
   var copies = Map<Text, List<Size>>(), reading: Size = 0
-  for step in program {
-    if step.action is :read {
-      copies.get_or_insert(step.name(), []).push(reading)
+  for instruction in program {
+    if instruction.action is :read {
+      copies.get_or_insert(instruction.name(), []).push(reading)
       reading += 1
     }
   }

@@ -3,7 +3,7 @@ import ./optics { Beam }
 import ./report
 import ./tracking
 
-fn line_of(items: Str) -> List<Step> {
+fn line_of(items: Str) -> List<Instruction> {
   program_of("drift D length=1m monitor M monitor N beamline x ({items})")
 }
 

@@ -1,7 +1,7 @@
 // The kickers that steering may change, and the settings that it may propose for them.
 import ./elements { Knob, is_within }
+import ./instructions { Instruction }
 import ./knobs { BadSetting }
-import ./steps { Step }
 import ./supply { StepSize }
 import ./tracking { Settings }
 import ./units { Quantity, kick_text, rounded_size }
@@ -14,7 +14,7 @@ pub data Kicker { name: Text, now: F64, limit: F64?, step: Frozen<StepSize>? = n
 pub fn Kicker.milliradians(self) -> F64 { @now * 1000.0 }
 
 // Returns the adjustable kickers that aren't held, in the order that the beam first meets them.
-pub fn free(program: [Step], settings: Settings, held: [Text]) -> List<Kicker> {
+pub fn free(program: [Instruction], settings: Settings, held: [Text]) -> List<Kicker> {
   claim if succeeds {
     every kicker in result {
       knobs.knob_named(program, kicker.name) is some(knob)

@@ -1,25 +1,25 @@
 // Checks the operator's settings against a program's adjustable magnets.
 import ./elements { Knob }
-import ./steps { Step }
+import ./instructions { Instruction }
 import ./tracking { Settings }
 import ./units { Quantity }
 
 pub data BadSetting { message: Text }
 
 // The program's adjustable magnet of this name. Its copies are all alike, so the last will do.
-pub spec fn knob_named(program: [Step], name: Str) -> Knob? {
+pub spec fn knob_named(program: [Instruction], name: Str) -> Knob? {
   last = try program.last()
   if last.action is :adjust(knob) and last.elements[0].name == name { return knob }
   knob_named(program[..program.size - 1], name)
 }
 
 // Returns the adjustable magnets, in the order that the beam first meets them.
-pub fn by_name(program: [Step]) -> Map<Text, Knob> {
+pub fn by_name(program: [Instruction]) -> Map<Text, Knob> {
   claim every name: Text { identical(result.get(name), knob_named(program, name)) }
 
   var knobs = Map<Text, Knob>()
-  for step in program {
-    if step.action is :adjust(knob) { knobs[step.name()] = knob }
+  for instruction in program {
+    if instruction.action is :adjust(knob) { knobs[instruction.name()] = knob }
   }
 
   knobs
@@ -27,7 +27,7 @@ pub fn by_name(program: [Step]) -> Map<Text, Knob> {
 
 // What a setting means: a kicker's is an angle within its limit, and a quad's or a lens's is a
 // plain number.
-spec fn strength_of(program: [Step], setting: (Text, Text)) -> F64? {
+spec fn strength_of(program: [Instruction], setting: (Text, Text)) -> F64? {
   (name, value) = setting
   knob = try knob_named(program, name)
   match knob.family {
@@ -40,14 +40,14 @@ spec fn strength_of(program: [Step], setting: (Text, Text)) -> F64? {
 }
 
 // Every setting has a meaning, and no magnet is set twice.
-spec fn are_usable(program: [Step], given: [(Text, Text)]) -> Bool {
+spec fn are_usable(program: [Instruction], given: [(Text, Text)]) -> Bool {
   every i in 0..given.size {
     strength_of(program, given[i]) is not none and every j in 0..i { given[j].0 != given[i].0 }
   }
 }
 
 // Reads pairs of a magnet's name and its strength, as they were typed.
-pub fn read_settings(program: [Step], given: [(Text, Text)]) -> Settings {
+pub fn read_settings(program: [Instruction], given: [(Text, Text)]) -> Settings {
   claim succeeds == are_usable(program, given)
 
   // Every setting takes effect, and no other magnet is set.

@@ -5,6 +5,7 @@ import scan
 import system
 import ./compiler
 import ./goals { Goal }
+import ./instructions { Instruction }
 import ./kickers
 import ./knobs { BadSetting }
 import ./monitors
@@ -12,7 +13,6 @@ import ./optics { Beam }
 import ./parser
 import ./report
 import ./steering { Penalty }
-import ./steps { Step }
 import ./tracking
 import ./units { Quantity }
 
@@ -113,7 +113,7 @@ fn read_beamline(file: cli.FileOrDash) -> parser.Beamline {
 
 data InvalidGoals { message: Text }
 
-fn read_goals(file: cli.FileOrDash, program: [Step]) -> List<Goal> {
+fn read_goals(file: cli.FileOrDash, program: [Instruction]) -> List<Goal> {
   name = name_of(file)
   text = io.reader_or_stdin(file.path()).read_all().into_text()
     else fail InvalidGoals { message: "{name}: the file isn't UTF-8" }

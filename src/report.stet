@@ -1,9 +1,9 @@
 // What the commands print.
 import unicode
 import ./elements { Element, Kind, Knob }
+import ./instructions { Instruction }
 import ./optics { Beam, Transfer }
 import ./steering { Plan }
-import ./steps { Step }
 import ./tracking { Reading }
 import ./units { Micrometers, Quantity, kick_text, meters_text, six_places }
 
@@ -24,17 +24,18 @@ table role(kind: Kind) -> Str {
   :adjustable(_) => "adjustable"
 }
 
-pub fn reduced(name: Str, program: [Step]) -> Text {
-  element_count = program.sum(step => step.elements.size).with_noun("element", "elements")
+pub fn reduced(name: Str, program: [Instruction]) -> Text {
+  element_count =
+    program.sum(instruction => instruction.elements.size).with_noun("element", "elements")
   var labels = Labels(program)
   listing(
     "{name}: {element_count} in {program.size.with_noun("step", "steps")}",
     program,
-    step => step.length(),
-    step => match step.action {
-      :map(transfer) => "map     {matrix_text(transfer)}  # {summary(step.elements)}"
-      :adjust(knob) => "adjust  {step.name()}  # {knob_text(knob)}"
-      :read => "read    {labels.next(step.name())}"
+    instruction => instruction.length(),
+    instruction => match instruction.action {
+      :map(transfer) => "map     {matrix_text(transfer)}  # {summary(instruction.elements)}"
+      :adjust(knob) => "adjust  {instruction.name()}  # {knob_text(knob)}"
+      :read => "read    {labels.next(instruction.name())}"
     },
   )
 }
@@ -62,7 +63,7 @@ fn summary(run: [Element]) -> Text {
   "{run[0].name} ... {run[run.size - 1].name}, {run.size.with_commas()} elements"
 }
 
-pub fn predicted(program: [Step], readings: [Reading]) -> Text {
+pub fn predicted(program: [Instruction], readings: [Reading]) -> Text {
   var labels = Labels(program)
   var rows: List<List<Text>> = [["monitor", "at (m)", "position (mm)", "angle (mrad)"]]
   for reading in readings {
@@ -109,10 +110,10 @@ pub fn steered(plan: Plan) -> Text {
 // Tells the copies of a repeated monitor apart, as M[1], M[2] and so on, in beam order.
 type Labels { totals: Map<Text, Int>, seen: Map<Text, Int> = Map() }
 
-fn Labels.new(program: [Step]) -> Labels {
+fn Labels.new(program: [Instruction]) -> Labels {
   var totals = Map<Text, Int>()
-  for step in program {
-    if step.action is :read { totals.increment(step.name()) }
+  for instruction in program {
+    if instruction.action is :read { totals.increment(instruction.name()) }
   }
 
   Labels { totals }

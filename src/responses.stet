@@ -3,8 +3,8 @@
 // It computes with Wide numbers, so that rounding doesn't make kickers that can only cancel each
 // other look as if they could move the beam together.
 import ./elements { Element }
+import ./instructions { Instruction }
 import ./precise { Matrix, Ray, ray }
-import ./steps { Step }
 import ./tracking { Settings }
 import ./wide { Wide }
 
@@ -15,7 +15,7 @@ const least_effect = 1e-12
 // Returns a row for each of `readings`, which are rising places among a prediction's. It has the
 // change in position for a change in each kicker's setting, in meters per radian or mm per mrad.
 pub fn of_kickers(
-  program: [Step],
+  program: [Instruction],
   settings: Settings,
   kickers: [Text],
   readings: [Size],
@@ -23,8 +23,8 @@ pub fn of_kickers(
   var matrices = Matrices { settings }
   var effects = Map.of(kickers, name => (name, ray(0.0, 0.0)))
   var rows = List<List<Wide>>(), start = 0, reading = 0
-  for index, step in program {
-    if step.action is not :read { continue }
+  for index, instruction in program {
+    if instruction.action is not :read { continue }
     if readings.get(rows.size) == reading {
       carry(edit effects, program[start..index], edit matrices)
       rows.push(kickers.map(name => effects[name].position))
@@ -45,17 +45,19 @@ pub fn of_kickers(
 
 // Takes each kicker's effect from the start of a stretch to its end. Walking backward finds the
 // matrix from each of its copies to the end, without inverting any.
-simd fn carry(edit effects: Map<Text, Ray>, stretch: [Step], edit matrices: Matrices) {
+simd fn carry(edit effects: Map<Text, Ray>, stretch: [Instruction], edit matrices: Matrices) {
   var onward = Matrix {}
   var added = Map<Text, Ray>()
-  for step in reverse stretch {
-    if step.action is :adjust(_) and effects.has(step.name()) {
-      kick = precise.unit_kick(precise.in_meters(step.length()))
-      edit total = added.get_or_insert(step.name(), ray(0.0, 0.0))
+  for instruction in reverse stretch {
+    if instruction.action is :adjust(_) and effects.has(instruction.name()) {
+      kick = precise.unit_kick(precise.in_meters(instruction.length()))
+      edit total = added.get_or_insert(instruction.name(), ray(0.0, 0.0))
       total = total.plus(onward.apply(kick))
     }
 
-    if step.action is not :read { onward = matrices.product(step.elements).then(onward) }
+    if instruction.action is not :read {
+      onward = matrices.product(instruction.elements).then(onward)
+    }
   }
 
   // A kicker that the beam hasn't met has no effect, however much this stretch would magnify one.
@@ -69,7 +71,7 @@ simd fn carry(edit effects: Map<Text, Ray>, stretch: [Step], edit matrices: Matr
 // The elements' matrices with these settings. A magnet's is slow to make, so its copies share it.
 type Matrices { settings: Settings, known: Map<Text, Matrix> = Map() }
 
-// Multiplies a step's elements again, since its map has only a float's digits.
+// Multiplies an instruction's elements again, since its map has only a float's digits.
 simd fn Matrices.product(edit self, run: [Element]) -> Matrix {
   var total = @get(run[0])
   for item in run[1..] { total = total.then(@get(item)) }

@@ -1,11 +1,11 @@
 // Finds the settings that bring the beam closest to its goals. It works in mm and mrad.
 import math
 import ./goals { Goal }
+import ./instructions { Instruction }
 import ./kickers { Kicker, Proposal }
 import ./least_squares { Bounds, Equation }
 import ./optics { Beam }
 import ./responses
-import ./steps { Step }
 import ./tracking { Settings }
 import ./wide { Wide }
 
@@ -31,7 +31,7 @@ spec fn is_for(proposals: [Proposal], free: [Kicker]) -> Bool {
 }
 
 pub fn steer(
-  program: [Step],
+  program: [Instruction],
   settings: Settings,
   incoming: Beam,
   free: [Kicker],
@@ -69,7 +69,12 @@ pub fn steer(
 }
 
 // Returns the predicted position at each goal.
-fn positions(program: [Step], settings: Settings, incoming: Beam, wanted: [Goal]) -> List<F64> {
+fn positions(
+  program: [Instruction],
+  settings: Settings,
+  incoming: Beam,
+  wanted: [Goal],
+) -> List<F64> {
   readings = tracking.predict(program, settings, incoming)
   wanted.map(goal => readings[goal.reading].millimeters())
 }

@@ -1,7 +1,7 @@
 // Runs a reduced program, to predict what the monitors read.
 import ./elements { Element, Knob, total_length }
+import ./instructions { Instruction, covered }
 import ./optics { Beam, Transfer }
-import ./steps { Step, covered }
 import ./units { Micrometers, meters_text }
 
 // The strengths that the operator chose, by magnet. The other magnets keep their nominal ones.
@@ -19,7 +19,7 @@ pub fn Overflow.message(self) -> Text {
   "the reading of {@monitor} at {meters_text(@at)} m is too large to compute"
 }
 
-pub fn predict(program: [Step], settings: Settings, incoming: Beam) -> List<Reading> {
+pub fn predict(program: [Instruction], settings: Settings, incoming: Beam) -> List<Reading> {
   claim if succeeds {
     identical(result.map(reading => reading.beam), monitored(program, settings, incoming))
   }
@@ -36,7 +36,7 @@ pub fn predict(program: [Step], settings: Settings, incoming: Beam) -> List<Read
   claim succeeds == every beam in monitored(program, settings, incoming) { is_printable(beam) }
 
   var readings = List<Reading>(), beam = incoming, at: Micrometers = 0
-  for index, step in program {
+  for index, instruction in program {
     invariant identical(beam, beam_after(program[..index], settings, incoming))
     invariant identical(
       readings.map(reading => reading.beam),
@@ -47,13 +47,13 @@ pub fn predict(program: [Step], settings: Settings, incoming: Beam) -> List<Read
     invariant readings.map(reading => Int(reading.at)) == monitor_distances(program[..index])
     invariant every seen in monitored(program[..index], settings, incoming) { is_printable(seen) }
 
-    beam = advance(beam, step, settings)
-    at += step.length()
-    if step.action is :read {
-      reading = Reading { monitor: step.name(), at, beam }
+    beam = advance(beam, instruction, settings)
+    at += instruction.length()
+    if instruction.action is :read {
+      reading = Reading { monitor: instruction.name(), at, beam }
       if not (reading.millimeters().is_finite() and reading.milliradians().is_finite()) {
         proof stays_monitored(program, index, settings, incoming)
-        fail Overflow { monitor: step.name(), at }
+        fail Overflow { monitor: instruction.name(), at }
       }
 
       readings.push(reading)
@@ -63,24 +63,24 @@ pub fn predict(program: [Step], settings: Settings, incoming: Beam) -> List<Read
   readings
 }
 
-fn advance(beam: Beam, step: Step, settings: Settings) -> Beam {
-  if transfer_of(step, settings) is some(transfer) { transfer.apply(beam) } else { beam }
+fn advance(beam: Beam, instruction: Instruction, settings: Settings) -> Beam {
+  if transfer_of(instruction, settings) is some(transfer) { transfer.apply(beam) } else { beam }
 }
 
 // Returns none for a monitor, which does nothing to the beam.
-pub fn transfer_of(step: Step, settings: Settings) -> Transfer? {
-  match step.action {
+pub fn transfer_of(instruction: Instruction, settings: Settings) -> Transfer? {
+  match instruction.action {
     :map(transfer) => transfer
     :adjust(knob) => {
-      strength = settings.get(step.name()) else knob.nominal
-      knob.family.transfer(step.length(), strength)
+      strength = settings.get(instruction.name()) else knob.nominal
+      knob.family.transfer(instruction.length(), strength)
     }
     :read => none
   }
 }
 
 // What a program does to the beam. It mustn't call `advance`, or a slip there would change both.
-spec fn beam_after(program: [Step], settings: Settings, incoming: Beam) -> Beam {
+spec fn beam_after(program: [Instruction], settings: Settings, incoming: Beam) -> Beam {
   last = program.last() else return incoming
   arriving = beam_after(program[..program.size - 1], settings, incoming)
   match last.action {
@@ -96,19 +96,21 @@ spec fn as_if_fixed(magnet: Element, knob: Knob, settings: Settings) -> Transfer
   knob.family.transfer(magnet.length, strength)
 }
 
-// The beam at each monitor, which has been through all the steps before it and no others.
-spec fn monitored(program: [Step], settings: Settings, incoming: Beam) -> [Beam] {
+// The beam at each monitor, which has been through all the instructions before it and no others.
+spec fn monitored(program: [Instruction], settings: Settings, incoming: Beam) -> [Beam] {
   last = program.last() else return []
   before = program[..program.size - 1]
   monitored(before, settings, incoming)
     + if last.action is :read { [beam_after(before, settings, incoming)] } else { [] }
 }
 
-spec fn monitor_names(program: [Step]) -> [Text] {
-  program.filter(step => step.action is :read).map(step => step.elements[0].name)
+spec fn monitor_names(program: [Instruction]) -> [Text] {
+  program
+    .filter(instruction => instruction.action is :read)
+    .map(instruction => instruction.elements[0].name)
 }
 
-spec fn monitor_distances(program: [Step]) -> [Int] {
+spec fn monitor_distances(program: [Instruction]) -> [Int] {
   last = program.last() else return []
   before = program[..program.size - 1]
   monitor_distances(before)
@@ -120,7 +122,7 @@ spec fn is_printable(beam: Beam) -> Bool {
   (beam.position * 1000.0).is_finite() and (beam.angle * 1000.0).is_finite()
 }
 
-proof fn stays_monitored(program: [Step], index: Int, settings: Settings, incoming: Beam) {
+proof fn stays_monitored(program: [Instruction], index: Int, settings: Settings, incoming: Beam) {
   require 0 <= index < program.size, program[index].action is :read
 
   claim any beam in monitored(program, settings, incoming) {
@@ -130,13 +132,15 @@ proof fn stays_monitored(program: [Step], index: Int, settings: Settings, incomi
 
 // Only the settings of magnets that the beam has already passed can change it.
 pub proof fn only_upstream_settings_matter(
-  upstream: [Step],
+  upstream: [Instruction],
   a: Settings,
   b: Settings,
   incoming: Beam,
 ) {
-  require every step in upstream {
-    if step.action is :adjust(_) { identical(a.get(step.name()), b.get(step.name())) }
+  require every instruction in upstream {
+    if instruction.action is :adjust(_) {
+      identical(a.get(instruction.name()), b.get(instruction.name()))
+    }
   }
 
   claim identical(beam_after(upstream, a, incoming), beam_after(upstream, b, incoming))

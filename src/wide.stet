@@ -36,7 +36,7 @@ pub inline fn Wide.plus(self, other: Wide) -> Wide {
 }
 
 // Returns the sum, or 0 if the numbers cancel to within `rounding` times their size. What's left is
-// then only error, which later steps could magnify. An underflow gives 0 too, since subnormal
+// then only error, which later arithmetic could magnify. An underflow gives 0 too, since subnormal
 // floats are very slow.
 pub inline fn Wide.plus_or_cancel(self, other: Wide, rounding: F64) -> Wide {
   sum = @plus(other)

@@ -41,6 +41,6 @@ check_steering 100
 awk '/^K/ { sub(/[.]/, "", $3); if ($3 % 15000 != 0) exit 1 }' out
 test "$(grep -c '^K.*0[.]090000$' out)" -ge 100
 
-# This has 900,000 steps, which mustn't be run again for each kicker.
+# This has 900,000 instructions, which mustn't be run again for each kicker.
 write_ring 1000 0.1mrad 'QF D QD D M'
 check_steering 100

@@ -5,8 +5,9 @@ import ./units { Micrometers }
 
 pub type Action = map(Transfer) | adjust(Knob) | read
 
-// One step of the program, and the run of elements that it stands for.
-pub type Step { pub readonly elements: List<Element>, pub readonly action: Action }
+// One row of the program, and the run of elements that it stands for. `compile` counts these as
+// "steps", but in the code that word is kept for what a power supply moves by.
+pub type Instruction { pub readonly elements: List<Element>, pub readonly action: Action }
   claim stands_for(@action, @elements)
 
 // A map is the product of fixed elements only. An adjustable magnet or a monitor is always alone.
@@ -32,35 +33,37 @@ spec fn product(run: [Element]) -> Transfer {
   if run.size == 1 { own } else { product(run[..run.size - 1]).then(own) }
 }
 
-pub spec fn covered(program: [Step]) -> [Element] { program.flat_map(step => step.elements) }
+pub spec fn covered(program: [Instruction]) -> [Element] {
+  program.flat_map(instruction => instruction.elements)
+}
 
 // No two neighbors could be combined.
-pub spec fn is_shortest(program: [Step]) -> Bool {
+pub spec fn is_shortest(program: [Instruction]) -> Bool {
   every i in 1..program.size {
     not (program[i - 1].action is :map(_) and program[i].action is :map(_))
   }
 }
 
-pub fn reduce(line: [Element]) -> List<Step> {
+pub fn reduce(line: [Element]) -> List<Instruction> {
   claim identical(covered(result), line)
   claim is_shortest(result)
 
-  var program = List<Step>()
+  var program = List<Instruction>()
   for item in line { append(edit program, item) }
   program
 }
 
-fn append(edit program: List<Step>, item: Element) {
+fn append(edit program: List<Instruction>, item: Element) {
   claim identical(covered(program), covered(old program) + [item])
   claim if is_shortest(old program) { is_shortest(program) }
 
   action = action_of(item)
   if action is :map(next) and program.last()?.action is some(:map(so_far)) {
     combined = so_far.then(next)
-    Step { elements: run, .. } = take program.remove(program.size - 1)
-    program.push(Step { elements: run + [item], action: :map(combined) })
+    Instruction { elements: run, .. } = take program.remove(program.size - 1)
+    program.push(Instruction { elements: run + [item], action: :map(combined) })
   } else {
-    program.push(Step { elements: [item], action })
+    program.push(Instruction { elements: [item], action })
   }
 }
 
@@ -73,7 +76,8 @@ fn action_of(item: Element) -> Action {
   }
 }
 
-pub fn Step.length(self) -> Micrometers { @elements.sum(item => Int(item.length)) }
+pub fn Instruction.length(self) -> Micrometers { @elements.sum(item => Int(item.length)) }
 
-// Returns the name of the step's first element, which is its only one unless the step is a map.
-pub fn Step.name(self) -> Str { @elements[0].name }
+// Returns the name of the instruction's first element, which is its only one unless the instruction
+// is a map.
+pub fn Instruction.name(self) -> Str { @elements[0].name }
