@@ -2,7 +2,7 @@
 // model has no matrices: it walks the beam through the sections a millimeter at a time.
 import tasks
 import ./fixtures { program_of }
-import ./knobs
+import ./magnet_settings
 import ./optics { Beam }
 import ./report
 import ./tracking
@@ -154,7 +154,7 @@ test "the reduced program predicts what a walk through every element does" (
   }
 
   program = program_of(text)
-  settings = knobs.read_settings(program, dials.typed(parts))
+  settings = magnet_settings.read(program, dials.typed(parts))
   readings = tracking.predict(program, settings, Beam { position: 1.0, angle: 0.5 })
   expect readings.size == model.seen.size
   for index, seen in model.seen {

@@ -1,9 +1,8 @@
 // The kickers that steering may change, and the settings that it may propose for them.
 import ./elements { Knob, is_within }
 import ./instructions { Instruction }
-import ./knobs { BadSetting }
+import ./magnet_settings { BadSetting, Settings, knob_named }
 import ./supply { StepSize }
-import ./tracking { Settings }
 import ./units { Quantity, kick_text, rounded_size }
 
 const max_free = 300
@@ -17,7 +16,7 @@ pub fn Kicker.milliradians(self) -> F64 { @now * 1000.0 }
 pub fn free(program: [Instruction], settings: Settings, held: [Text]) -> List<Kicker> {
   claim if succeeds {
     every kicker in result {
-      knobs.knob_named(program, kicker.name) is some(knob)
+      knob_named(program, kicker.name) is some(knob)
         and knob.family is :kicker
         and not held.has(kicker.name)
         and identical(kicker.limit, knob.limit)
@@ -31,9 +30,7 @@ pub fn free(program: [Instruction], settings: Settings, held: [Text]) -> List<Ki
 
   claim if succeeds {
     every name: Text {
-      if knobs.knob_named(program, name) is some(knob)
-          and knob.family is :kicker
-          and not held.has(name) {
+      if knob_named(program, name) is some(knob) and knob.family is :kicker and not held.has(name) {
         any kicker in result { kicker.name == name }
       }
     }
@@ -45,7 +42,7 @@ pub fn free(program: [Instruction], settings: Settings, held: [Text]) -> List<Ki
     }
   }
 
-  adjustable = knobs.by_name(program)
+  adjustable = magnet_settings.knobs_by_name(program)
   for name in held {
     if adjustable.get(name) is not some(Knob { family: :kicker, .. }) {
       fail BadSetting { message: "--hold {name} isn't an adjustable kicker of this beamline" }

@@ -7,7 +7,7 @@ import ./compiler
 import ./goals { Goal }
 import ./instructions { Instruction }
 import ./kickers
-import ./knobs { BadSetting }
+import ./magnet_settings { BadSetting }
 import ./monitors
 import ./optics { Beam }
 import ./parser
@@ -52,7 +52,7 @@ fn run(command: Command) -> Text {
     :predict(file, conditions) => {
       incoming = conditions.incoming_beam()
       program = compiler.compile(read_beamline(file))
-      settings = knobs.read_settings(program, conditions.set)
+      settings = magnet_settings.read(program, conditions.set)
       report.predicted(program, tracking.predict(program, settings, incoming))
     }
     :steer(file, goals_file, conditions, options) => {
@@ -63,7 +63,7 @@ fn run(command: Command) -> Text {
       incoming = conditions.incoming_beam()
       penalty = read_penalty(options.penalty)
       program = compiler.compile(read_beamline(file))
-      settings = knobs.read_settings(program, conditions.set)
+      settings = magnet_settings.read(program, conditions.set)
       free = kickers.free(program, settings, options.hold)
       wanted = read_goals(goals_file, program)
       report.steered(steering.steer(program, settings, incoming, free, wanted, penalty))

@@ -4,8 +4,8 @@
 // other look as if they could move the beam together.
 import ./elements { Element }
 import ./instructions { Instruction }
+import ./magnet_settings { Settings }
 import ./precise { Matrix, Ray, ray }
-import ./tracking { Settings }
 import ./wide { Wide }
 
 // A kicker can't move the beam if its effect is less than this at every reading. That's about

@@ -1,5 +1,6 @@
 import ./fixtures { program_of }
 import ./optics { Beam }
+import ./tracking
 
 const definitions = """
   drift gap length=700mm

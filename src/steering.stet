@@ -4,9 +4,10 @@ import ./goals { Goal }
 import ./instructions { Instruction }
 import ./kickers { Kicker, Proposal }
 import ./least_squares { Bounds, Equation }
+import ./magnet_settings { Settings }
 import ./optics { Beam }
 import ./responses
-import ./tracking { Settings }
+import ./tracking
 import ./wide { Wide }
 
 // How many mm of miss are as bad as changing a setting by 1 mrad.

@@ -1,11 +1,9 @@
 // Runs a reduced program, to predict what the monitors read.
 import ./elements { Element, Knob, total_length }
 import ./instructions { Instruction, covered }
+import ./magnet_settings { Settings }
 import ./optics { Beam, Transfer }
 import ./units { Micrometers, meters_text }
-
-// The strengths that the operator chose, by magnet. The other magnets keep their nominal ones.
-pub type Settings = Map<Text, F64>
 
 pub data Reading { monitor: Text, at: Micrometers, beam: Beam }
 

@@ -1,8 +1,10 @@
-// Checks the operator's settings against a program's adjustable magnets.
+// The operator's settings, and how they're checked against a program's adjustable magnets.
 import ./elements { Knob }
 import ./instructions { Instruction }
-import ./tracking { Settings }
 import ./units { Quantity }
+
+// The strengths that the operator chose, by magnet. The other magnets keep their nominal ones.
+pub type Settings = Map<Text, F64>
 
 pub data BadSetting { message: Text }
 
@@ -14,7 +16,7 @@ pub spec fn knob_named(program: [Instruction], name: Str) -> Knob? {
 }
 
 // Returns the adjustable magnets, in the order that the beam first meets them.
-pub fn by_name(program: [Instruction]) -> Map<Text, Knob> {
+pub fn knobs_by_name(program: [Instruction]) -> Map<Text, Knob> {
   claim every name: Text { identical(result.get(name), knob_named(program, name)) }
 
   var knobs = Map<Text, Knob>()
@@ -47,7 +49,7 @@ spec fn are_usable(program: [Instruction], given: [(Text, Text)]) -> Bool {
 }
 
 // Reads pairs of a magnet's name and its strength, as they were typed.
-pub fn read_settings(program: [Instruction], given: [(Text, Text)]) -> Settings {
+pub fn read(program: [Instruction], given: [(Text, Text)]) -> Settings {
   claim succeeds == are_usable(program, given)
 
   // Every setting takes effect, and no other magnet is set.
@@ -70,7 +72,7 @@ pub fn read_settings(program: [Instruction], given: [(Text, Text)]) -> Settings 
     }
   }
 
-  knobs = by_name(program)
+  knobs = knobs_by_name(program)
   var settings: Settings = Map()
   for index, (name, value) in given {
     invariant are_usable(program, given[..index])
