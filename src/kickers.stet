@@ -1,7 +1,7 @@
 // The kickers that steering may change, and the settings that it may propose for them.
 import ./elements { Knob, is_within }
 import ./instructions { Instruction }
-import ./magnet_settings { BadSetting, Settings, knob_named }
+import ./magnet_settings { Settings, knob_named }
 import ./supply { StepSize }
 import ./units { Quantity, kick_text, rounded_size }
 
@@ -11,6 +11,9 @@ const max_free = 300
 pub data Kicker { name: Text, now: F64, limit: F64?, step: Frozen<StepSize>? = none }
 
 pub fn Kicker.milliradians(self) -> F64 { @now * 1000.0 }
+
+// A held name isn't a kicker's, or there are too few or too many free kickers.
+pub data BadSelection { message: Text }
 
 // Returns the adjustable kickers that aren't held, in the order that the beam first meets them.
 pub fn free(program: [Instruction], settings: Settings, held: [Text]) -> List<Kicker> {
@@ -45,7 +48,7 @@ pub fn free(program: [Instruction], settings: Settings, held: [Text]) -> List<Ki
   adjustable = magnet_settings.knobs_by_name(program)
   for name in held {
     if adjustable.get(name) is not some(Knob { family: :kicker, .. }) {
-      fail BadSetting { message: "--hold {name} isn't an adjustable kicker of this beamline" }
+      fail BadSelection { message: "--hold {name} isn't an adjustable kicker of this beamline" }
     }
   }
 
@@ -61,11 +64,11 @@ pub fn free(program: [Instruction], settings: Settings, held: [Text]) -> List<Ki
   }
 
   if found.is_empty() {
-    fail BadSetting { message: "there are no free kickers to steer with" }
+    fail BadSelection { message: "there are no free kickers to steer with" }
   }
 
   if found.size > max_free {
-    fail BadSetting { message: "there are more than {max_free} free kickers, so --hold some" }
+    fail BadSelection { message: "there are more than {max_free} free kickers, so --hold some" }
   }
 
   found

@@ -22,7 +22,7 @@ test "the free kickers are listed once each, as the beam first meets them" {
 
 test "only an adjustable kicker of the beamline can be held" {
   name = each("spare", "L", "fixed", "a")
-  expect free_in(line, ["A", name]) fails BadSetting {
+  expect free_in(line, ["A", name]) fails BadSelection {
     message: "--hold {name} isn't an adjustable kicker of this beamline",
   }
 }
@@ -33,11 +33,11 @@ test "there are 1 to 300 free kickers" {
   many = "{definitions} beamline x (2*({names.join(" ")}))"
   expect free_in(many, names[..1]).size == 300
   expect free_in(many, names[1..]).size == 1
-  expect free_in(many, []) fails BadSetting {
+  expect free_in(many, []) fails BadSelection {
     message: "there are more than 300 free kickers, so --hold some",
   }
 
-  expect free_in(many, names) fails BadSetting {
+  expect free_in(many, names) fails BadSelection {
     message: "there are no free kickers to steer with",
   }
 }

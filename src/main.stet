@@ -7,7 +7,7 @@ import ./compiler
 import ./goals { Goal }
 import ./instructions { Instruction }
 import ./kickers
-import ./magnet_settings { BadSetting }
+import ./magnet_settings
 import ./monitors
 import ./optics { Beam }
 import ./parser
@@ -39,6 +39,9 @@ Command is cli.Cli
 Conditions is cli.Cli { set as "-s --set NAME=VALUE" }
 Steering is cli.Cli { hold as "--hold NAME" }
 
+// The command line is wrong, whatever its files say.
+data BadArgument { message: Text }
+
 fn run(command: Command) -> Text {
   match command {
     :expand(file) => {
@@ -57,7 +60,7 @@ fn run(command: Command) -> Text {
     }
     :steer(file, goals_file, conditions, options) => {
       if file.path() is none and goals_file.path() is none {
-        fail BadSetting { message: "FILE and GOALS can't both be -" }
+        fail BadArgument { message: "FILE and GOALS can't both be -" }
       }
 
       incoming = conditions.incoming_beam()
@@ -79,7 +82,7 @@ fn Conditions.incoming_beam(self) -> Beam {
 }
 
 fn read_option(name: Str, quantity: Quantity, text: Str) -> F64 {
-  quantity.read(text) else fail BadSetting { message: "{name} must be {quantity.description}" }
+  quantity.read(text) else fail BadArgument { message: "{name} must be {quantity.description}" }
 }
 
 fn read_penalty(text: Str) -> Penalty {
@@ -87,7 +90,7 @@ fn read_penalty(text: Str) -> Penalty {
     return penalty
   }
 
-  fail BadSetting { message: "--penalty must be a plain number of at least 0.001" }
+  fail BadArgument { message: "--penalty must be a plain number of at least 0.001" }
 }
 
 fn name_of(file: cli.FileOrDash) -> Text {
@@ -136,7 +139,9 @@ fn main() -> u8 {
       tracking.Overflow(e) => report_error(1, e.message())
       steering.Overflow(e) => report_error(1, e.message())
       InvalidGoals(e) => report_error(2, e.message)
-      BadSetting(e) => report_error(2, e.message)
+      BadArgument(e) => report_error(2, e.message)
+      magnet_settings.BadSetting(e) => report_error(2, e.message)
+      kickers.BadSelection(e) => report_error(2, e.message)
       io.Error(e) => report_error(2, "{e}")
     }
   }
