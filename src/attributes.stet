@@ -1,4 +1,4 @@
-// The `key=value` pairs that follow a name in a beamline file.
+// The `key=value` pairs that follow a name in a beamline file, or a monitor's label in a goal.
 import scan { Scanner }
 import ./supply { StepSize }
 import ./units { AcuteAngle, Micrometers, Quantity }

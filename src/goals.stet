@@ -4,7 +4,7 @@
 import scan { ParseError, Scanner }
 import ./attributes { Attributes }
 import ./instructions { Instruction }
-import ./parser
+import ./source_text
 
 const max_goals = 1000
 const max_weight = 1_000_000
@@ -13,29 +13,27 @@ const label_ends = ascii_set_where(c => c.is_space() or c == '#')
 // `reading` is the monitor's place among a prediction's readings. Positions are in meters.
 pub data Goal { label: Text, reading: Size, seen: F64? = none, want: F64 = 0.0, weight: F64 = 1.0 }
 
-// Returns the goals in beam order.
+// Returns the goals in beam order. A ParseError's offset is from the start of its line.
 pub fn parse(text: Str, program: [Instruction]) -> List<Goal> {
   monitors = Monitors(program)
-  source = parser.with_plain_line_ends(text)
+  source = source_text.normalized(text)
   var found = List<Goal>()
   for index, line in source.lines() {
-    var input = scan.new(line, scan.Comments { line: "#" })
+    // A goal can't go on to the next line, so each line is scanned by itself.
+    var input = source_text.scanner(line)
     if input.skip_to_token() is none { continue }
-    goal = next_goal(edit input, monitors, found) catch e { fail Mistake(e, index + 1) }
+    goal = next_goal(edit input, monitors, found) catch e {
+      fail ParseError { ..e, line: index + 1 }
+    }
+
     found.push(goal)
   }
 
   if found.is_empty() {
-    fail Mistake { line: 1, column: 1, message: "the file has no goals" }
+    fail source_text.scanner(source).error("the file has no goals")
   }
 
   found.sorted_by(goal => goal.reading)
-}
-
-pub data Mistake { line: Int, column: Int, message: Text }
-
-fn Mistake.new(error: ParseError, line: Int) -> Mistake {
-  Mistake { line, column: error.column, message: error.message }
 }
 
 fn next_goal(edit input: Scanner, monitors: Monitors, earlier: [Goal]) -> Goal {

@@ -93,35 +93,33 @@ fn read_penalty(text: Str) -> Penalty {
   fail BadArgument { message: "--penalty must be a plain number of at least 0.001" }
 }
 
-fn name_of(file: cli.FileOrDash) -> Text {
-  if file.path() is none { "<stdin>" } else { file.text() }
+fn read_beamline(file: cli.FileOrDash) -> parser.Beamline {
+  parse_file(file, exit_code: 1, parse: text => parser.parse(text))
 }
 
-// Something is wrong with what the file says.
-data InvalidFile { message: Text }
+fn read_goals(file: cli.FileOrDash, program: [Instruction]) -> List<Goal> {
+  parse_file(file, exit_code: 2, parse: text => goals.parse(text, program))
+}
 
-fn read_beamline(file: cli.FileOrDash) -> parser.Beamline {
-  name = name_of(file)
+// Something is wrong with what a file says.
+data InvalidFile { exit_code: u8, message: Text }
+
+// `exit_code` is the one for a mistake in this kind of file.
+fn parse_file<T: Owned>(
+  file: cli.FileOrDash,
+  exit_code: u8,
+  parse: fn(Str) -> T fails scan.ParseError | TooDeep,
+) -> T {
+  name: Text = if file.path() is none { "<stdin>" } else { file.text() }
   text = io.reader_or_stdin(file.path()).read_all().into_text()
-    else fail InvalidFile { message: "{name}: the file isn't UTF-8" }
-  parser.parse(text) catch failure {
+    else fail InvalidFile { exit_code, message: "{name}: the file isn't UTF-8" }
+  parse(text) catch failure {
     message = match failure {
       scan.ParseError(e) => "{name}:{e.line}:{e.column}: {e.message}"
       TooDeep(_) => "{name}: sections are nested too deeply"
     }
 
-    fail InvalidFile { message }
-  }
-}
-
-data InvalidGoals { message: Text }
-
-fn read_goals(file: cli.FileOrDash, program: [Instruction]) -> List<Goal> {
-  name = name_of(file)
-  text = io.reader_or_stdin(file.path()).read_all().into_text()
-    else fail InvalidGoals { message: "{name}: the file isn't UTF-8" }
-  goals.parse(text, program) catch e {
-    fail InvalidGoals { message: "{name}:{e.line}:{e.column}: {e.message}" }
+    fail InvalidFile { exit_code, message }
   }
 }
 
@@ -133,12 +131,11 @@ fn main() -> u8 {
   command = cli.read<Command>("beamline") catch e { return cli.report(e) }
   output = run(command) catch failure {
     return match failure {
-      InvalidFile(e) => report_error(1, e.message)
+      InvalidFile(e) => report_error(e.exit_code, e.message)
       monitors.Misplaced(e) => report_error(1, e.message())
       compiler.Overflow(e) => report_error(1, e.message())
       tracking.Overflow(e) => report_error(1, e.message())
       steering.Overflow(e) => report_error(1, e.message())
-      InvalidGoals(e) => report_error(2, e.message)
       BadArgument(e) => report_error(2, e.message)
       magnet_settings.BadSetting(e) => report_error(2, e.message)
       kickers.BadSelection(e) => report_error(2, e.message)

@@ -10,6 +10,7 @@ import ./elements { Element, Family, Knob, Source, element }
 import ./monitors { Request }
 import ./optics { Transfer }
 import ./sections { Section, Times }
+import ./source_text
 import ./supply { StepSize }
 import ./units { AcuteAngle, Micrometers }
 import ./wide { Wide }
@@ -28,14 +29,9 @@ type Parser {
 }
   claim if @beamline is some((_, section)) { section.is_within_limit() }
 
-// The scanner ends its comments and counts its lines at LF only. This drops a byte-order mark too.
-pub fn with_plain_line_ends(text: Str) -> Text {
-  text.trim_prefix("\u{feff}").replace("\r\n", "\n").replace("\r", "\n")
-}
-
 pub fn parse(text: Str) -> Beamline {
-  source = with_plain_line_ends(text)
-  var parser = Parser { input: scan.new(source, scan.Comments { line: "#" }) }
+  source = source_text.normalized(text)
+  var parser = Parser { input: source_text.scanner(source) }
   while parser.input.skip_to_token() is not none { parser.statement() }
 
   (name, section) = parser.beamline
