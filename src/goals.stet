@@ -4,6 +4,7 @@
 import scan { ParseError, Scanner }
 import ./attributes { Attributes }
 import ./instructions { Instruction }
+import ./labels { LabelIndex }
 import ./source_text
 
 const max_goals = 1000
@@ -15,7 +16,7 @@ pub data Goal { label: Text, reading: Size, seen: F64? = none, want: F64 = 0.0, 
 
 // Returns the goals in beam order. A ParseError's offset is from the start of its line.
 pub fn parse(text: Str, program: [Instruction]) -> List<Goal> {
-  monitors = Monitors(program)
+  monitors = LabelIndex(program)
   source = source_text.normalized(text)
   var found = List<Goal>()
   for index, line in source.lines() {
@@ -36,7 +37,7 @@ pub fn parse(text: Str, program: [Instruction]) -> List<Goal> {
   found.sorted_by(goal => goal.reading)
 }
 
-fn next_goal(edit input: Scanner, monitors: Monitors, earlier: [Goal]) -> Goal {
+fn next_goal(edit input: Scanner, monitors: LabelIndex, earlier: [Goal]) -> Goal {
   if earlier.size >= max_goals {
     fail input.error("there are more than {max_goals.with_commas()} goals")
   }
@@ -69,31 +70,4 @@ fn read_weight(input: Scanner, edit given: Attributes) -> F64 {
   }
 
   weight
-}
-
-// The places of each monitor's copies among a prediction's readings.
-type Monitors { copies: Map<Text, List<Size>> }
-
-fn Monitors.new(program: [Instruction]) -> Monitors {
-  var copies = Map<Text, List<Size>>(), reading: Size = 0
-  for instruction in program {
-    if instruction.action is :read {
-      copies.get_or_insert(instruction.name(), []).push(reading)
-      reading += 1
-    }
-  }
-
-  Monitors { copies }
-}
-
-// A label is M if the monitor has one copy, and otherwise M[1], M[2] and so on.
-fn Monitors.find(self, label: Str) -> Size? {
-  (name, rest) = label.cut('[')
-  copies = try @copies.get(name)
-  if copies.size == 1 {
-    return if rest is none { copies[0] } else { none }
-  }
-
-  number = try (try rest).trim_suffix("]").to_int()
-  if number >= 1 and label == "{name}[{number}]" { copies.get(number - 1) } else { none }
 }

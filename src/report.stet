@@ -2,6 +2,7 @@
 import unicode
 import ./elements { Element, Kind, Knob }
 import ./instructions { Instruction }
+import ./labels { Labeler }
 import ./optics { Beam, Transfer }
 import ./steering { Plan }
 import ./tracking { Reading }
@@ -27,7 +28,7 @@ table role(kind: Kind) -> Str {
 pub fn reduced(name: Str, program: [Instruction]) -> Text {
   element_count =
     program.sum(instruction => instruction.elements.size).with_noun("element", "elements")
-  var labels = Labels(program)
+  var labeler = Labeler(program)
   listing(
     "{name}: {element_count} in {program.size.with_noun("step", "steps")}",
     program,
@@ -35,7 +36,7 @@ pub fn reduced(name: Str, program: [Instruction]) -> Text {
     instruction => match instruction.action {
       :map(transfer) => "map     {matrix_text(transfer)}  # {summary(instruction.elements)}"
       :adjust(knob) => "adjust  {instruction.name()}  # {knob_text(knob)}"
-      :read => "read    {labels.next(instruction.name())}"
+      :read => "read    {labeler.next(instruction.name())}"
     },
   )
 }
@@ -64,11 +65,11 @@ fn summary(run: [Element]) -> Text {
 }
 
 pub fn predicted(program: [Instruction], readings: [Reading]) -> Text {
-  var labels = Labels(program)
+  var labeler = Labeler(program)
   var rows: List<List<Text>> = [["monitor", "at (m)", "position (mm)", "angle (mrad)"]]
   for reading in readings {
     rows.push([
-      labels.next(reading.monitor),
+      labeler.next(reading.monitor),
       meters_text(reading.at),
       six_places(reading.millimeters()),
       six_places(reading.milliradians()),
@@ -105,24 +106,6 @@ pub fn steered(plan: Plan) -> Text {
 
   if plan.makes_miss_worse() { text.add("warning: the new settings make the miss worse\n") }
   text
-}
-
-// Tells the copies of a repeated monitor apart, as M[1], M[2] and so on, in beam order.
-type Labels { totals: Map<Text, Int>, seen: Map<Text, Int> = Map() }
-
-fn Labels.new(program: [Instruction]) -> Labels {
-  var totals = Map<Text, Int>()
-  for instruction in program {
-    if instruction.action is :read { totals.increment(instruction.name()) }
-  }
-
-  Labels { totals }
-}
-
-fn Labels.next(edit self, monitor: Str) -> Text {
-  if @totals[monitor] == 1 { return monitor }
-  @seen.increment(monitor)
-  "{monitor}[{@seen[monitor]}]"
 }
 
 // Prints a row for each of some items that lie end to end, with where it starts and ends.
