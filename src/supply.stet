@@ -2,7 +2,7 @@
 // numbers of nanoradians. One nanoradian is 0.000001 mrad, the last place that's printed.
 import big { Integer }
 import decimal
-import ./units { Quantity }
+import ./units { AngleUnit, Quantity }
 
 // A step is `numerator / denominator` nanoradians. `radians` is only for showing it.
 pub type StepSize { pub readonly radians: F64, numerator: Integer, denominator: Integer }
@@ -22,7 +22,7 @@ pub fn read_step(text: Str) -> StepSize? {
 
   (number, unit) = try units.split_unit(text)
   (digits, exponent) = (try decimal.split(number)).significant()
-  (unit_numerator, unit_denominator) = try nanoradians_in(unit)
+  (unit_numerator, unit_denominator) = nanoradians_in(try AngleUnit.from_name(unit))
   numerator = integer(digits).mul(power_of_ten(max(exponent, 0))).mul(unit_numerator)
   denominator = power_of_ten(max(-exponent, 0)).mul(unit_denominator)
   if numerator.compare(denominator) < 0 { return none }
@@ -30,16 +30,13 @@ pub fn read_step(text: Str) -> StepSize? {
 }
 
 // Returns a numerator and a denominator.
-fn nanoradians_in(unit: Str) -> (Integer, Integer)? {
-  one = Integer.from_int(1)
-  match unit {
-    "rad" => (power_of_ten(9), one)
-    "mrad" => (power_of_ten(6), one)
-    "urad" => (power_of_ten(3), one)
-    "deg" =>
-      (integer(pi_digits).mul(power_of_ten(9)), power_of_ten(pi_digits.size - 1).mul_int(180))
-    else => none
+fn nanoradians_in(unit: AngleUnit) -> (Integer, Integer) {
+  (radians, divisor) = match unit.per {
+    :radian => (Integer.from_int(1), Integer.from_int(1))
+    :half_turn => (integer(pi_digits), power_of_ten(pi_digits.size - 1))
   }
+
+  (radians.mul_int(1_000_000_000), divisor.mul_int(unit.count))
 }
 
 // How far `count` steps are from an angle, in nanoradians times the denominator.

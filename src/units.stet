@@ -41,18 +41,25 @@ pub table Quantity | description: Str {
   offset           | "a distance in m, cm, mm or um, such as 1.5mm"
 }
 
+// `count` of a unit make exactly one radian or half a turn, and `radians` is its size as a float.
+pub table AngleUnit | count: Int | per: AngleBasis | radians: F64 | right_angle: F64 {
+  rad               | 1          | :radian         | 1.0          | 1.57079632679489661923
+  mrad              | 1000       | :radian         | 1e-3         | 1570.79632679489661923
+  urad              | 1_000_000  | :radian         | 1e-6         | 1570796.32679489661923
+  deg               | 180        | :half_turn      | pi / 180.0   | 90.0
+}
+
+pub type AngleBasis = radian | half_turn
+
 // Returns how many meters or radians the unit is, or none if it doesn't suit the quantity.
 table scale(quantity: Quantity, unit: Str) -> F64? {
-  :number | ""     => 1.0
-  :angle  | "rad"  => 1.0
-  :angle  | "mrad" => 1e-3
-  :angle  | "urad" => 1e-6
-  :angle  | "deg"  => pi / 180.0
-  :offset | "m"    => 1.0
-  :offset | "cm"   => 1e-2
-  :offset | "mm"   => 1e-3
-  :offset | "um"   => 1e-6
-  _       | _      => none
+  :number | ""   => 1.0
+  :angle  | _    => AngleUnit.from_name(unit)?.radians
+  :offset | "m"  => 1.0
+  :offset | "cm" => 1e-2
+  :offset | "mm" => 1e-3
+  :offset | "um" => 1e-6
+  _       | _    => none
 }
 
 // Splits a quantity such as "1.5mrad" into its number and its unit.
@@ -74,29 +81,20 @@ pub fn Quantity.read(self, text: Str) -> F64? {
 // Reads an angle in radians to about 32 digits, so that 180deg is half a turn.
 pub fn read_wide_angle(text: Str) -> Wide? {
   (number, unit) = try number_and_unit(text)
-  per_radian = match unit {
-    "rad" => Wide(1.0)
-    "mrad" => Wide(1e3)
-    "urad" => Wide(1e6)
-    "deg" => Wide(180.0).over(wide.pi)
-    else => return none
-  }
-
-  Wide.as_written(number).over(per_radian)
+  Wide.as_written(number).over((try AngleUnit.from_name(unit)).per_radian())
 }
 
-table right_angle(unit: Str) -> F64? {
-  "rad"  => 1.57079632679489661923
-  "mrad" => 1570.79632679489661923
-  "urad" => 1570796.32679489661923
-  "deg"  => 90.0
-  else   => none
+fn AngleUnit.per_radian(self) -> Wide {
+  match @per {
+    :radian => Wide(F64(@count))
+    :half_turn => Wide(F64(@count)).over(wide.pi)
+  }
 }
 
 pub fn read_acute_angle(text: Str) -> AcuteAngle? {
   // Compare it as it's written too, since converting a right angle can round it to an acute one.
   (number, unit) = try number_and_unit(text)
-  if number.abs() >= (try right_angle(unit)) { return none }
+  if number.abs() >= (try AngleUnit.from_name(unit)).right_angle { return none }
   AcuteAngle.of(try Quantity.angle.read(text))
 }
 
