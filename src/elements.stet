@@ -1,9 +1,9 @@
 // The parts that a beamline is made of.
 import ./optics { Transfer }
-import ./precise { Matrix }
 import ./supply { StepSize }
 import ./units { Micrometers, Quantity }
 import ./wide { Wide }
+import ./wide_optics { Matrix }
 
 // The magnets that have a single strength, which operators may be allowed to adjust.
 pub table Family | parameter: Str | quantity: Quantity {
@@ -20,11 +20,11 @@ pub fn Family.transfer(self, length: Micrometers, strength: F64) -> Transfer {
   }
 }
 
-pub fn Family.precise_matrix(self, length: Wide, strength: F64) -> Matrix {
+pub fn Family.wide_matrix(self, length: Wide, strength: F64) -> Matrix {
   match self {
-    :quad => precise.quadrupole(length, Wide.as_written(strength))
-    :lens => precise.lens(Wide.as_written(strength))
-    :kicker => precise.drift(length)
+    :quad => wide_optics.quadrupole(length, Wide.as_written(strength))
+    :lens => wide_optics.lens(Wide.as_written(strength))
+    :kicker => wide_optics.drift(length)
   }
 }
 

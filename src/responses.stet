@@ -5,8 +5,8 @@
 import ./elements { Element }
 import ./instructions { Instruction }
 import ./magnet_settings { Settings }
-import ./precise { Matrix, Ray, ray }
 import ./wide { Wide }
+import ./wide_optics { Matrix, Ray, ray }
 
 // A kicker can't move the beam if its effect is less than this at every reading. That's about
 // what's left of an image when a strength such as 1/3 has to be cut short.
@@ -50,7 +50,7 @@ simd fn carry(edit effects: Map<Text, Ray>, stretch: [Instruction], edit matrice
   var added = Map<Text, Ray>()
   for instruction in reverse stretch {
     if instruction.action is :adjust(_) and effects.has(instruction.name()) {
-      kick = precise.unit_kick(precise.in_meters(instruction.length()))
+      kick = wide_optics.unit_kick(wide_optics.in_meters(instruction.length()))
       edit total = added.get_or_insert(instruction.name(), ray(0.0, 0.0))
       total = total.plus(onward.apply(kick))
     }
@@ -85,13 +85,12 @@ inline fn Matrices.get(edit self, item: Element) -> Matrix {
 }
 
 inline fn matrix_of(item: Element, settings: Settings) -> Matrix {
-  length = precise.in_meters(item.length)
+  length = wide_optics.in_meters(item.length)
   match item.kind {
-    :drift | :monitor => precise.drift(length)
-    :adjustable(knob) =>
-      knob.family.precise_matrix(length, settings.get(item.name) else knob.nominal)
-    :fixed(_, :magnet(family, strength)) => family.precise_matrix(length, strength)
-    :fixed(_, :bend(angle, edge)) => precise.bend(length, angle, edge)
+    :drift | :monitor => wide_optics.drift(length)
+    :adjustable(knob) => knob.family.wide_matrix(length, settings.get(item.name) else knob.nominal)
+    :fixed(_, :magnet(family, strength)) => family.wide_matrix(length, strength)
+    :fixed(_, :bend(angle, edge)) => wide_optics.bend(length, angle, edge)
     :fixed(written, :matrix) => Matrix(
       Wide.as_written(written.r11),
       Wide.as_written(written.r12),

@@ -1,4 +1,5 @@
-// The elements' matrices in Wide numbers, for steering. Those in optics.stet are quicker.
+// The matrices of optics.stet again, in Wide numbers, for steering. Predictions use the floats,
+// which are quicker.
 //
 // A heavy goal can magnify an error in a kicker's effect by 1e18. So even the gap between 0.3 and
 // the nearest float would make a kicker that can't move the beam look worth driving to its limit.
