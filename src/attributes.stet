@@ -1,8 +1,7 @@
 // The `key=value` pairs that follow a name in a beamline file, or a monitor's label in a goal.
 import scan { Scanner }
 import ./supply { StepSize }
-import ./units { AcuteAngle, Micrometers, Quantity }
-import ./wide { Wide }
+import ./units { AcuteAngle, Angle, Micrometers, Quantity }
 
 const key_bytes = ascii_set_where(c => c is 'a'..='z' | 'A'..='Z' | '0'..='9' | '_')
 const value_ends = ascii_set_where(c => c.is_space() or c is '(' | ')' | '#')
@@ -45,21 +44,16 @@ pub fn Attributes.float(edit self, key: Str, quantity: Quantity) -> F64 {
     else fail @start.error_at(pair.offset, "{key} must be {quantity.description}")
 }
 
-pub fn Attributes.acute_angle(edit self, key: Str) -> AcuteAngle {
+pub fn Attributes.angle(edit self, key: Str) -> Angle {
   pair = @remove(key)
-  if Quantity.angle.read(pair.value) is none {
-    fail @start.error_at(pair.offset, "{key} must be {Quantity.angle.description}")
-  }
-
-  units.read_acute_angle(pair.value)
-    else fail @start.error_at(pair.offset, "{key} must be less than 90 degrees either way")
+  units.read_angle(pair.value)
+    else fail @start.error_at(pair.offset, "{key} must be {Quantity.angle.description}")
 }
 
-// This leaves the pair unused, so that it can be read as a float too.
-pub fn Attributes.wide_angle(self, key: Str) -> Wide {
-  pair = @find(key)
-  units.read_wide_angle(pair.value)
-    else fail @start.error_at(pair.offset, "{key} must be {Quantity.angle.description}")
+pub fn Attributes.acute_angle(edit self, key: Str) -> AcuteAngle {
+  offset = @offset_of(key)
+  AcuteAngle.of(@angle(key))
+    else fail @start.error_at(offset, "{key} must be less than 90 degrees either way")
 }
 
 pub fn Attributes.positive(edit self, key: Str, quantity: Quantity) -> F64 {

@@ -1,7 +1,7 @@
-// The parts that a beamline is made of.
+// The parts that a beamline is made of, and how each gets its matrix.
 import ./optics { Transfer }
 import ./supply { StepSize }
-import ./units { Micrometers, Quantity }
+import ./units { AcuteAngle, Angle, Micrometers, Quantity }
 import ./wide { Wide }
 import ./wide_optics { Matrix }
 
@@ -20,7 +20,7 @@ pub fn Family.transfer(self, length: Micrometers, strength: F64) -> Transfer {
   }
 }
 
-pub fn Family.wide_matrix(self, length: Wide, strength: F64) -> Matrix {
+fn Family.wide_matrix(self, length: Wide, strength: F64) -> Matrix {
   match self {
     :quad => wide_optics.quadrupole(length, Wide.as_written(strength))
     :lens => wide_optics.lens(Wide.as_written(strength))
@@ -60,19 +60,66 @@ pub proof fn rounding_is_slight(kick: F64, limit: F64) {
   }
 }
 
-// What a fixed element's matrix was made from, so that steering can make it again with more digits.
-pub type Source = magnet(Family, strength: F64) | bend(angle: Wide, edge: Wide) | matrix
+// What the file says about a fixed element, besides its length.
+pub type Design =
+  | magnet(Family, strength: F64)
+  | bend(angle: Angle, edge: AcuteAngle)
+  | matrix(r11: F64, r12: F64, r21: F64, r22: F64)
 
-pub type Kind = drift | monitor | fixed(Transfer, Source) | adjustable(Knob)
+pub fn Design.transfer(self, length: Micrometers) -> Transfer {
+  match self {
+    :magnet(family, strength) => family.transfer(length, strength)
+    :bend(angle, edge) => optics.bend(units.in_meters(length), angle.radians(), edge.radians())
+    :matrix(r11, r12, r21, r22) => Transfer { r11, r12, r21, r22 }
+  }
+}
 
-pub data Definition { name: Text, length: Micrometers, kind: Kind }
-  where kind is not :monitor or length == 0
+fn Design.wide_matrix(self, length: Wide) -> Matrix {
+  match self {
+    :magnet(family, strength) => family.wide_matrix(length, strength)
+    :bend(angle, edge) => wide_optics.bend(length, angle.wide_radians(), edge.wide_radians())
+    :matrix(r11, r12, r21, r22) =>
+      Matrix(Wide.as_written(r11), Wide.as_written(r12), Wide.as_written(r21), Wide.as_written(r22))
+  }
+}
+
+pub type Kind = drift | monitor | fixed(Design) | adjustable(Knob)
+
+// An adjustable magnet is taken at its nominal strength.
+fn Kind.transfer(self, length: Micrometers) -> Transfer {
+  match self {
+    :drift | :monitor => optics.drift(units.in_meters(length))
+    :fixed(design) => design.transfer(length)
+    :adjustable(knob) => knob.family.transfer(length, knob.nominal)
+  }
+}
+
+// `transfer` follows from the length and the kind. It's kept so that millions of copies needn't
+// each work it out.
+pub type Definition {
+  pub name: Text,
+  pub readonly length: Micrometers,
+  pub readonly kind: Kind,
+  pub readonly transfer: Transfer,
+} where kind is not :monitor or length == 0, kind is not :fixed(:bend(_, _)) or length > 0
+  claim identical(@transfer, @kind.transfer(@length))
+
+// Makes the element's matrix with the digits that steering needs. `setting` replaces an adjustable
+// magnet's nominal strength.
+pub inline fn Definition.wide_matrix(self, setting: F64? = none) -> Matrix {
+  length = wide_optics.in_meters(@length)
+  match @kind {
+    :drift | :monitor => wide_optics.drift(length)
+    :fixed(design) => design.wide_matrix(length)
+    :adjustable(knob) => knob.family.wide_matrix(length, setting else knob.nominal)
+  }
+}
 
 // The copies of an element share one definition, so each takes only a pointer in an expanded line.
 pub type Element = Frozen<Definition>
 
 pub fn element(name: Str, length: Micrometers, kind: Kind) -> Element {
-  Frozen.of(Definition { name, length, kind })
+  Frozen.of(Definition { name, length, kind, transfer: kind.transfer(length) })
 }
 
 pub spec fn total_length(elements: [Element]) -> Int { elements.sum(item => item.length) }

@@ -24,8 +24,8 @@ spec fn stands_for(action: Action, run: [Element]) -> Bool {
 // The matrices of a fixed stretch, applied in the order that the beam meets them.
 spec fn product(run: [Element]) -> Transfer {
   last = run.last() else return Transfer {}
-  own = if last.kind is :fixed(transfer, _) {
-    transfer
+  own = if last.kind is :fixed(design) {
+    design.transfer(last.length)
   } else {
     optics.drift(units.in_meters(last.length))
   }
@@ -69,8 +69,7 @@ fn append(edit program: List<Instruction>, item: Element) {
 
 fn action_of(item: Element) -> Action {
   match item.kind {
-    :drift => :map(optics.drift(units.in_meters(item.length)))
-    :fixed(transfer, _) => :map(transfer)
+    :drift | :fixed(_) => :map(item.transfer)
     :adjustable(knob) => :adjust(knob)
     :monitor => :read
   }

@@ -1,8 +1,6 @@
 fn drift() -> Element { elements.element("D", 2_000_000, :drift) }
 
-fn lens() -> Element {
-  elements.element("L", 0, :fixed(optics.lens(0.25), :magnet(:lens, 0.25)))
-}
+fn lens() -> Element { elements.element("L", 0, :fixed(:magnet(:lens, 0.25))) }
 
 test "a stretch is multiplied in beam order" {
   expect reduce([drift(), lens()]).map(instruction => instruction.action)

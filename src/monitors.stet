@@ -26,7 +26,7 @@ spec fn magnet_sites(line: [Element]) -> [(Int, Element)] {
   magnet_sites(before) + if is_magnet(last) { [(total_length(before), last)] } else { [] }
 }
 
-spec fn is_magnet(item: Element) -> Bool { item.kind is :fixed(_, _) | :adjustable(_) }
+spec fn is_magnet(item: Element) -> Bool { item.kind is :fixed(_) | :adjustable(_) }
 
 // How many monitors of this name the line has at this distance.
 spec fn monitors_at(line: [Element], site: Request) -> Int {

@@ -1,12 +1,10 @@
-import ./optics { Transfer }
-
 // Places monitors m0, m1 and so on. The line has a drift from 0 to 10, a thin lens at 10, a
 // quadrupole from 10 to 14, a drift to 20, and a monitor there.
 fn placed_at(distances: [Micrometers]) -> Text {
   line = [
     element("D", 10, :drift),
-    element("L", 0, :fixed(Transfer {}, :matrix)),
-    element("Q", 4, :fixed(Transfer {}, :matrix)),
+    element("L", 0, :fixed(:magnet(:lens, 0.0))),
+    element("Q", 4, :fixed(:magnet(:quad, 0.0))),
     element("E", 6, :drift),
     element("M", 0, :monitor),
   ]

@@ -1,5 +1,5 @@
 // Linear optics in one plane, in meters and radians.
-import ./units { AcuteAngle }
+import ./units { AcuteRadians }
 
 // The beam's offset from the design path, and its angle to it.
 pub data Beam { position: F64 = 0.0, angle: F64 = 0.0 }
@@ -59,10 +59,9 @@ pub fn quadrupole(length: F64, k: F64) -> Transfer {
 
 // A dipole that bends the design path by `angle`, in this plane. Both of its faces are turned by
 // `edge`, which is 0 for a sector magnet and half of `angle` for a rectangular one. At 90 degrees
-// a face would lie along the beam, which couldn't enter it.
-pub fn bend(length: F64, angle: F64, edge: AcuteAngle) -> Transfer {
-  require length > 0.0
-
+// a face would lie along the beam, which couldn't enter it. An element's Definition makes sure that
+// `length` isn't 0.
+pub fn bend(length: F64, angle: F64, edge: AcuteRadians) -> Transfer {
   if angle == 0.0 { return drift(length) }
 
   // This is a sector magnet between two thin lenses of power -tan(edge) / radius, multiplied out by

@@ -6,17 +6,16 @@
 //     item      = NAME | group | "-" item | COUNT "*" item
 import scan { Scanner }
 import ./attributes { Attributes }
-import ./elements { Element, Family, Knob, Source, element }
+import ./elements { Design, Element, Family, Knob, element }
 import ./monitors { Request }
-import ./optics { Transfer }
 import ./sections { Section, Times }
 import ./source_text
 import ./supply { StepSize }
-import ./units { AcuteAngle, Micrometers }
-import ./wide { Wide }
+import ./units { AcuteAngle, Angle, Micrometers }
 
 const digits = ascii_set("0123456789")
 const name_bytes = ascii_set_where(c => c is 'a'..='z' | 'A'..='Z' | '0'..='9' | '_' | '.')
+const no_edge: AcuteAngle = Angle { number: 0.0, unit: :rad }
 
 pub type Beamline { pub name: Text, pub readonly section: Section, pub requests: List<Request> }
   claim @section.is_within_limit()
@@ -110,7 +109,7 @@ fn Parser.magnet(
     return element(name, length, :adjustable(Knob { family, nominal: strength, limit, step }))
   }
 
-  element(name, length, :fixed(family.transfer(length, strength), :magnet(family, strength)))
+  element(name, length, :fixed(:magnet(family, strength)))
 }
 
 fn Parser.limit(self, may_have_one: Bool, kick: F64, edit given: Attributes) -> F64? {
@@ -140,25 +139,20 @@ fn Parser.step(self, may_have_one: Bool, edit given: Attributes) -> Frozen<StepS
 fn Parser.bend(self, name: Str, start: Size, edit given: Attributes) -> Element {
   length = given.length("length")
   if length == 0 { fail @input.error_at(start, "a bend's length can't be 0") }
-  source = Source.bend(
-    given.wide_angle("angle"),
-    if given.has("edge") { given.wide_angle("edge") } else { Wide(0.0) },
-  )
-  angle = given.float("angle", :angle)
-  edge: AcuteAngle = if given.has("edge") { given.acute_angle("edge") } else { 0.0 }
-  element(name, length, :fixed(optics.bend(units.in_meters(length), angle, edge), source))
+  angle = given.angle("angle")
+  edge = if given.has("edge") { given.acute_angle("edge") } else { no_edge }
+  element(name, length, :fixed(:bend(angle, edge)))
 }
 
 fn matrix(name: Str, edit given: Attributes) -> Element {
   length = given.length("length")
-  transfer = Transfer {
-    r11: given.float("r11", :number),
-    r12: given.float("r12", :number),
-    r21: given.float("r21", :number),
-    r22: given.float("r22", :number),
-  }
-
-  element(name, length, :fixed(transfer, :matrix))
+  design = Design.matrix(
+    given.float("r11", :number),
+    given.float("r12", :number),
+    given.float("r21", :number),
+    given.float("r22", :number),
+  )
+  element(name, length, :fixed(design))
 }
 
 fn Parser.line(

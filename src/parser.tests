@@ -1,3 +1,7 @@
+import ./optics { Transfer }
+import ./wide { Wide }
+import ./wide_optics
+
 const abc = "drift a length=1m drift b length=2mm drift c length=3um\n"
 
 fn spelled(text: Str) -> Text {
@@ -67,37 +71,69 @@ test "names are case-sensitive, and can hold digits, underscores and dots" {
   expect refusal("monitor {each("_x", ".x")}") == "2:9: expected a name that starts with a letter"
 }
 
+fn expect_fixed(statement: Str, length: Micrometers, design: Design, transfer: Transfer) {
+  found = defined(statement)
+  expect found == element("x", length, :fixed(design))
+  expect found.transfer == transfer
+}
+
+fn bend_of(angle: F64, edge: F64) -> Design {
+  :bend(Angle { number: angle, unit: :rad }, Angle { number: edge, unit: :rad })
+}
+
 test "each kind of element is read" {
   expect defined("\u{feff}drift x length = 2m") == element("x", 2_000_000, :drift)
   expect defined("monitor x") == element("x", 0, :monitor)
-  expect defined("quad x k=-2 length=50cm").kind
-    == :fixed(optics.quadrupole(0.5, -2.0), :magnet(:quad, -2.0))
-  expect defined("lens x power=2")
-    == element("x", 0, :fixed(Transfer { r21: -2.0 }, :magnet(:lens, 2.0)))
-  expect defined("kicker x length=1m kick=2rad").kind
-    == :fixed(optics.kicker(1.0, 2.0), :magnet(:kicker, 2.0))
-  expect defined("bend x length=2m angle=1rad").kind
-    == :fixed(optics.bend(2.0, 1.0, 0.0), :bend(Wide(1.0), Wide(0.0)))
-  expect defined("bend x length=2m angle=1rad edge=0.5rad").kind
-    == :fixed(optics.bend(2.0, 1.0, 0.5), :bend(Wide(1.0), Wide(0.5)))
-  expect defined("matrix x length=5um r11=1 r12=2 r21=3 r22=4")
-    == element("x", 5, :fixed(Transfer { r11: 1.0, r12: 2.0, r21: 3.0, r22: 4.0 }, :matrix))
+  expect_fixed(
+    "quad x k=-2 length=50cm",
+    500_000,
+    :magnet(:quad, -2.0),
+    optics.quadrupole(0.5, -2.0),
+  )
+  expect_fixed("lens x power=2", 0, :magnet(:lens, 2.0), Transfer { r21: -2.0 })
+  expect_fixed(
+    "kicker x length=1m kick=2rad",
+    1_000_000,
+    :magnet(:kicker, 2.0),
+    optics.kicker(1.0, 2.0),
+  )
+  expect_fixed(
+    "bend x length=2m angle=1rad",
+    2_000_000,
+    bend_of(1.0, 0.0),
+    optics.bend(2.0, 1.0, 0.0),
+  )
+  expect_fixed(
+    "bend x length=2m angle=1rad edge=0.5rad",
+    2_000_000,
+    bend_of(1.0, 0.5),
+    optics.bend(2.0, 1.0, 0.5),
+  )
+  expect_fixed(
+    "matrix x length=5um r11=1 r12=2 r21=3 r22=4",
+    5,
+    :matrix(1.0, 2.0, 3.0, 4.0),
+    Transfer { r11: 1.0, r12: 2.0, r21: 3.0, r22: 4.0 },
+  )
   expect defined("adjustable quad x length=1mm k=3")
     == element("x", 1000, :adjustable(Knob { family: :quad, nominal: 3.0 }))
 }
 
 test "each strength and angle keeps its sign and its size" (first: i8, second: i8) {
   (a, b) = (F64(first) / 8.0, F64(second) / 8.0)
-  expect defined("quad x length=2m k={a}").kind
-    == :fixed(optics.quadrupole(2.0, a), :magnet(:quad, a))
-  expect defined("lens x power={a}").kind == :fixed(optics.lens(a), :magnet(:lens, a))
-  expect defined("kicker x length=2m kick={a}rad").kind
-    == :fixed(optics.kicker(2.0, a), :magnet(:kicker, a))
+  expect_fixed("quad x length=2m k={a}", 2_000_000, :magnet(:quad, a), optics.quadrupole(2.0, a))
+  expect_fixed("lens x power={a}", 0, :magnet(:lens, a), optics.lens(a))
+  expect_fixed(
+    "kicker x length=2m kick={a}rad",
+    2_000_000,
+    :magnet(:kicker, a),
+    optics.kicker(2.0, a),
+  )
 
   bend = "bend x edge={b}rad length=2m angle={a}rad"
   if b.abs() <= 1.5 {
-    expect defined(bend)
-      == element("x", 2_000_000, :fixed(optics.bend(2.0, a, b), :bend(Wide(a), Wide(b))))
+    expect_fixed(bend, 2_000_000, bend_of(a, b), optics.bend(2.0, a, b))
+    expect defined(bend).wide_matrix() == wide_optics.bend(Wide(2.0), Wide(a), Wide(b))
   } else {
     expect refusal(bend) == impossible_edge
   }

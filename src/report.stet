@@ -21,7 +21,7 @@ pub fn expanded(name: Str, line: [Element]) -> Text {
 table role(kind: Kind) -> Str {
   :drift         => "drift"
   :monitor       => "monitor"
-  :fixed(_, _)   => "fixed"
+  :fixed(_)      => "fixed"
   :adjustable(_) => "adjustable"
 }
 

@@ -80,22 +80,6 @@ simd fn Matrices.product(edit self, run: [Element]) -> Matrix {
 
 inline fn Matrices.get(edit self, item: Element) -> Matrix {
   // The pieces of a split drift share a name, so they can't be remembered by it.
-  if item.kind is :drift { return matrix_of(item, @settings) }
-  @known.get_or_insert_by(item.name, () => matrix_of(item, @settings))
-}
-
-inline fn matrix_of(item: Element, settings: Settings) -> Matrix {
-  length = wide_optics.in_meters(item.length)
-  match item.kind {
-    :drift | :monitor => wide_optics.drift(length)
-    :adjustable(knob) => knob.family.wide_matrix(length, settings.get(item.name) else knob.nominal)
-    :fixed(_, :magnet(family, strength)) => family.wide_matrix(length, strength)
-    :fixed(_, :bend(angle, edge)) => wide_optics.bend(length, angle, edge)
-    :fixed(written, :matrix) => Matrix(
-      Wide.as_written(written.r11),
-      Wide.as_written(written.r12),
-      Wide.as_written(written.r21),
-      Wide.as_written(written.r22),
-    )
-  }
+  if item.kind is :drift { return item.wide_matrix() }
+  @known.get_or_insert_by(item.name, () => item.wide_matrix(@settings.get(item.name)))
 }

@@ -7,7 +7,7 @@ import ./wide { Wide }
 pub type Micrometers = Int where it >= 0
 
 // An angle in radians that's less than 90 degrees either way.
-pub type AcuteAngle = F64 where it.abs() < pi / 2.0
+pub type AcuteRadians = F64 where it.abs() < pi / 2.0
 
 type Meters = Decimal(6)
 type Centimeters = Decimal(4)
@@ -78,24 +78,32 @@ pub fn Quantity.read(self, text: Str) -> F64? {
   number * (try scale(self, unit))
 }
 
-// Reads an angle in radians to about 32 digits, so that 180deg is half a turn.
-pub fn read_wide_angle(text: Str) -> Wide? {
+// An angle as it's written, which can be converted to a float or to more digits.
+pub data Angle { number: F64, unit: AngleUnit }
+
+pub type AcuteAngle = Angle where it.is_acute()
+
+pub fn read_angle(text: Str) -> Angle? {
   (number, unit) = try number_and_unit(text)
-  Wide.as_written(number).over((try AngleUnit.from_name(unit)).per_radian())
+  Angle { number, unit: try AngleUnit.from_name(unit) }
 }
 
-fn AngleUnit.per_radian(self) -> Wide {
-  match @per {
-    :radian => Wide(F64(@count))
-    :half_turn => Wide(F64(@count)).over(wide.pi)
+pub fn Angle.radians(self) -> F64 { @number * @unit.radians }
+
+// This has about 32 digits, so that 180deg is half a turn.
+pub fn Angle.wide_radians(self) -> Wide {
+  count = Wide(F64(@unit.count))
+  per_radian = match @unit.per {
+    :radian => count
+    :half_turn => count.over(wide.pi)
   }
+
+  Wide.as_written(@number).over(per_radian)
 }
 
-pub fn read_acute_angle(text: Str) -> AcuteAngle? {
-  // Compare it as it's written too, since converting a right angle can round it to an acute one.
-  (number, unit) = try number_and_unit(text)
-  if number.abs() >= (try AngleUnit.from_name(unit)).right_angle { return none }
-  AcuteAngle.of(try Quantity.angle.read(text))
+// It's compared as it's written too, since converting a right angle can round it to an acute one.
+pub fn Angle.is_acute(self) -> Bool {
+  @number.abs() < @unit.right_angle and @radians().abs() < pi / 2.0
 }
 
 // Returns an angle's size in radians, rounded to 0.000001 mrad.

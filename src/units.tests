@@ -40,11 +40,12 @@ test "floats print to nine digits" {
   expect Quantity.offset.show(-0.0) == "0m"
 }
 
-test "a wide angle is the float's, and is refused where that is" {
+test "an angle as it's written gives the float's radians, and is refused where that is" {
   text = "{each("-0.3", "1.7e5", "0", "1e999", "x")}{each("rad", "mrad", "urad", "deg", "mm", "")}"
   expect match Quantity.angle.read(text) {
-    some(angle) =>
-      read_wide_angle(text) is some(found) and found.float().is_near(angle, angle.abs() * 1e-15)
-    none => read_wide_angle(text) is none
+    some(radians) => read_angle(text) is some(angle)
+      and angle.radians() == radians
+      and angle.wide_radians().float().is_near(radians, radians.abs() * 1e-15)
+    none => read_angle(text) is none
   }
 }
