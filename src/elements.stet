@@ -1,5 +1,6 @@
 // The parts that a beamline is made of, and how each gets its matrix.
 import ./optics { Transfer }
+import ./rounding
 import ./supply { StepSize }
 import ./units { AcuteAngle, Angle, Micrometers, Quantity }
 import ./wide { Wide }
@@ -32,33 +33,8 @@ fn Family.wide_matrix(self, length: Wide, strength: F64) -> Matrix {
 // its supply's step. The step is shared, since a program has a Knob for each copy of the magnet.
 pub data Knob { family: Family, nominal: F64, limit: F64? = none, step: Frozen<StepSize>? = none }
   where if limit is some(largest) { family is :kicker and largest > 0.0 } else { true },
-    is_within(nominal, limit),
+    rounding.is_within_limit(nominal, limit),
     step is none or family is :kicker
-
-pub fn is_within(strength: F64, limit: F64?) -> Bool {
-  largest = limit else return true
-  units.rounded_size(strength) <= units.rounded_size(largest)
-}
-
-// Rounding never lets a kick pass its limit by much more than 0.000001 mrad, or refuses one that's
-// within it.
-pub proof fn rounding_is_slight(kick: F64, limit: F64) {
-  require kick.abs() <= 1000.0, 0.0 < limit <= 1000.0
-
-  claim if is_within(kick, limit) { kick.abs() <= limit + 1.1e-9 }
-  claim if kick.abs() <= limit { is_within(kick, limit) }
-
-  if kick.abs() <= limit {
-    (a, b) = (kick.abs() * 1e9, limit.abs() * 1e9)
-    prove a <= b
-    prove a * 1e-15 <= b * 1e-15
-    (c, d) = (min(a * 1e-15, 0.01), min(b * 1e-15, 0.01))
-    prove c <= d
-    prove a + c <= b + d
-    prove (a + c).round() <= (b + d).round()
-    prove (a + c).round() / 1e9 <= (b + d).round() / 1e9
-  }
-}
 
 // What the file says about a fixed element, besides its length.
 pub type Design =

@@ -1,9 +1,10 @@
 // The kickers that steering may change, and the settings that it may propose for them.
-import ./elements { Knob, is_within }
+import big { Integer }
+import ./elements { Knob }
 import ./instructions { Instruction }
 import ./magnet_settings { Settings, knob_named }
+import ./rounding { PrintedKick, equals_limit, is_within_limit }
 import ./supply { StepSize }
-import ./units { Quantity, kick_text, rounded_size }
 
 const max_free = 300
 
@@ -74,67 +75,46 @@ pub fn free(program: [Instruction], settings: Settings, held: [Text]) -> List<Ki
   found
 }
 
-// Returns the largest setting that can be proposed either way, in mrad.
-pub fn Kicker.reach(self) -> F64 {
-  if @limit is some(limit) { rounded_size(limit) * 1000.0 } else { F64.infinity() }
-}
-
-// A new setting, both as it's printed, in mrad, and as `--set` would read that.
+// A new setting. It's at its limit if it equals it, or the next whole step would be beyond it.
 pub type Proposal {
   pub readonly kicker: Kicker,
-  pub readonly printed: Text,
-  pub readonly kick: F64,
+  pub readonly kick: PrintedKick,
+  pub readonly is_at_limit: Bool,
 }
-  claim identical(read_milliradians(@printed), some(@kick))
-  claim is_within(@kick, @kicker.limit)
-  claim if @kicker.step is some(step) { step.can_give(@printed) }
-
-fn read_milliradians(number: Str) -> F64? { Quantity.angle.read("{number}mrad") }
+  claim is_within_limit(@kick.radians, @kicker.limit)
+  claim if @kicker.step is some(step) { step.can_give(@kick.text) }
 
 // Returns the nearest setting that the kicker can take, or none for an overflow.
 pub fn Kicker.propose(self, milliradians: F64) -> Proposal? {
   claim if result is some(proposal) { identical(proposal.kicker, self) }
 
-  var printed = try @to_six_places(milliradians)
-  if @step is some(step) { printed = try to_whole_steps(printed, step.value, @limit) }
-  Proposal { kicker: self, printed, kick: try read_milliradians(printed) }
+  nearest = try rounding.from_milliradians(milliradians, @limit)
+  if @step is some(step) { return @on_whole_step(step.value, nearest) }
+  Proposal { kicker: self, kick: nearest, is_at_limit: equals_limit(nearest.radians, @limit) }
 }
 
-// Returns the nearest setting within the limit that has six places.
-fn Kicker.to_six_places(self, milliradians: F64) -> Text? {
-  var setting = milliradians.clamp(-@reach(), @reach())
+// Moves a kick that's within the limit to the nearest whole step that's within it too.
+fn Kicker.on_whole_step(self, step: StepSize, nearest: PrintedKick) -> Proposal? {
+  proved require @step is some(own) and identical(own.value, step)
+
+  claim if result is some(proposal) { identical(proposal.kicker, self) }
+
+  var count = step.nearest_count(nearest.nanoradians())
   loop {
-    printed = kick_text(setting)
-    if is_within(try read_milliradians(printed), @limit) { return printed }
+    kick = try step.kick(count)
+    if is_within_limit(kick.radians, @limit) {
+      is_at_limit = equals_limit(kick.radians, @limit) or is_last_step(step, count, @limit)
+      return Proposal { kicker: self, kick, is_at_limit }
+    }
 
-    // Past a million radians, converting to mrad and back can gain more than the last place.
-    setting = setting.nextafter(0.0)
-  }
-}
-
-// Moves a printed setting that's within the limit to the nearest whole step that's within it too.
-fn to_whole_steps(setting: Str, step: StepSize, limit: F64?) -> Text? {
-  claim if result is some(printed) {
-    step.can_give(printed) and read_milliradians(printed) is some(kick) and is_within(kick, limit)
-  }
-
-  var count = step.nearest_count(supply.nanoradians_of(setting))
-  loop {
-    printed = supply.milliradians_text(step.times(count))
-    if is_within(try read_milliradians(printed), limit) { return printed }
-
-    // The next step toward zero is no larger than the setting, so this happens at most once.
+    // The next step toward zero is no larger than `nearest`, so this happens at most once.
     count = count.sub_int(count.sign())
   }
 }
 
-// The setting equals its limit, or its next whole step away from zero would be beyond that.
-pub fn Proposal.is_at_limit(self) -> Bool {
-  limit = @kicker.limit else return false
-  if rounded_size(@kick) == rounded_size(limit) { return true }
-
-  step = @kicker.step else return false
-  count = step.nearest_count(supply.nanoradians_of(@printed)).abs()
-  next = read_milliradians(supply.milliradians_text(step.times(count.add_int(1))))
-  not (next is some(kick) and is_within(kick, limit))
+// One more step away from zero would be beyond the limit.
+fn is_last_step(step: StepSize, count: Integer, limit: F64?) -> Bool {
+  if limit is none { return false }
+  next = step.kick(count.abs().add_int(1)) else return true
+  not is_within_limit(next.radians, limit)
 }

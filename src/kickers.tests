@@ -1,4 +1,5 @@
 import ./fixtures { program_of }
+import ./units { Quantity }
 
 const line = """
   adjustable kicker A length=0m kick=1rad limit=4rad
@@ -54,16 +55,16 @@ test "a setting is at its limit if it's printed as the rounded limit" {
     (-1e-9, "0.000000", false),
   )
   proposal = proposed(Quantity.angle.read("0.05deg"), wanted)
-  expect proposal.printed == printed and proposal.is_at_limit() == is_at_limit
-  expect not proposed(none, wanted).is_at_limit()
+  expect proposal.kick.text == printed and proposal.is_at_limit == is_at_limit
+  expect not proposed(none, wanted).is_at_limit
 }
 
 test "a limit of any size can be reached, and isn't passed" (digits: u32, exponent: i8) {
   limit = F64.from_decimal(Int(digits) + 1, each(Int(exponent), Int(exponent) % 20))
   proposal = proposed(limit, each(1e300, -1e300))
-  expect is_within(proposal.kick, limit)
-  expect proposal.is_at_limit()
-    or (limit > 1e6 and proposal.kick.abs().is_near(limit, limit * 1e-14))
+  expect is_within_limit(proposal.kick.radians, limit)
+  expect proposal.is_at_limit
+    or (limit > 1e6 and proposal.kick.radians.abs().is_near(limit, limit * 1e-14))
 }
 
 fn stepping(step: Str, limit: F64?) -> Kicker {
@@ -100,7 +101,7 @@ test "a kicker gets the nearest whole step that it can take, in any unit" (
     limit.map(quarters => F64(quarters) / 4e9),
   )
   seventh_place = each(-0.4, 0.4)  // This is rounded away first, so it never decides a tie.
-  expect kicker.propose((F64(wanted) + seventh_place) / 1e6)?.printed
+  expect kicker.propose((F64(wanted) + seventh_place) / 1e6)?.kick.text
     == units.six_places(F64(model_setting(wanted, step, limit)) / 1e6)
 }
 
@@ -113,7 +114,7 @@ test "a kicker is at its limit just when it can't be asked for any more" (
   kicker = stepping("{step * 25}e-8mrad", limit.map(quarters => F64(quarters) / 4e9))
   proposal = kicker.propose(F64(wanted) / 1e6) else panic("it overflowed")
   furthest = kicker.propose(1.0) else panic("it overflowed")
-  expect proposal.is_at_limit() == (proposal.kick.abs() == furthest.kick)
+  expect proposal.is_at_limit == (proposal.kick.radians.abs() == furthest.kick.radians)
 }
 
 test "a whole step never passes the limit, and is at it if the next one would" {
@@ -131,7 +132,7 @@ test "a whole step never passes the limit, and is at it if the next one would" {
     ("1mrad", "1mrad", 0.0, "0.000000", false),
   )
   proposal = stepping(step, Quantity.angle.read(limit)).propose(wanted) else panic("it overflowed")
-  expect proposal.printed == printed and proposal.is_at_limit() == is_at_limit
+  expect proposal.kick.text == printed and proposal.is_at_limit == is_at_limit
 }
 
 test "every digit of a step counts, however large the setting" {
@@ -142,7 +143,7 @@ test "every digit of a step counts, however large the setting" {
     ("180deg", 3141592653589793.0, "3141592653589793.238463"),
     ("1e308rad", 1e300, "0.000000"),
   )
-  expect stepping(step, none).propose(wanted)?.printed == printed
+  expect stepping(step, none).propose(wanted)?.kick.text == printed
 }
 
 test "a setting can overflow before or after it's put on a step" {
@@ -153,7 +154,7 @@ test "a step of any size stops within a limit of any size" (digits: [u16; 2], ex
   limit = F64.from_decimal(Int(digits[0]) + 1, Int(exponents[0]))
   step = F64.from_decimal(Int(digits[1]) + 1, Int(exponents[1]).abs() - 9)
   proposal = stepping("{step}rad", limit).propose(each(1e300, -1e300)) else panic("it overflowed")
-  expect is_within(proposal.kick, limit)
-  expect proposal.kick.abs() + step >= limit * (1.0 - 1e-14) - 1e-9
-  expect proposal.is_at_limit() or limit > 1e6
+  expect is_within_limit(proposal.kick.radians, limit)
+  expect proposal.kick.radians.abs() + step >= limit * (1.0 - 1e-14) - 1e-9
+  expect proposal.is_at_limit or limit > 1e6
 }

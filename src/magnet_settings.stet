@@ -1,6 +1,7 @@
 // The operator's settings, and how they're checked against a program's adjustable magnets.
 import ./elements { Knob }
 import ./instructions { Instruction }
+import ./rounding
 import ./units { Quantity }
 
 // The strengths that the operator chose, by magnet. The other magnets keep their nominal ones.
@@ -35,7 +36,7 @@ spec fn strength_of(program: [Instruction], setting: (Text, Text)) -> F64? {
   match knob.family {
     :kicker => {
       kick = try Quantity.angle.read(value)
-      if elements.is_within(kick, knob.limit) { kick } else { none }
+      if rounding.is_within_limit(kick, knob.limit) { kick } else { none }
     }
     :quad | :lens => Quantity.number.read(value)
   }
@@ -68,7 +69,7 @@ pub fn read(program: [Instruction], given: [(Text, Text)]) -> Settings {
   // No magnet is asked for more than it can give.
   claim if succeeds {
     every name, strength in result {
-      knob_named(program, name) is some(knob) and elements.is_within(strength, knob.limit)
+      knob_named(program, name) is some(knob) and rounding.is_within_limit(strength, knob.limit)
     }
   }
 
@@ -91,7 +92,7 @@ pub fn read(program: [Instruction], given: [(Text, Text)]) -> Settings {
     quantity = knob.family.quantity
     strength = quantity.read(value)
       else fail BadSetting { message: "{name} must be set to {quantity.description}" }
-    if knob.limit is some(limit) and not elements.is_within(strength, limit) {
+    if knob.limit is some(limit) and not rounding.is_within_limit(strength, limit) {
       fail BadSetting { message: "{name} is set beyond its limit of {quantity.show(limit)}" }
     }
 

@@ -8,6 +8,7 @@ import scan { Scanner }
 import ./attributes { Attributes }
 import ./elements { Design, Element, Family, Knob, element }
 import ./monitors { Request }
+import ./rounding
 import ./sections { Section, Times }
 import ./source_text
 import ./supply { StepSize }
@@ -120,7 +121,7 @@ fn Parser.limit(self, may_have_one: Bool, kick: F64, edit given: Attributes) -> 
   }
 
   limit = given.positive("limit", :angle)
-  if not elements.is_within(kick, limit) {
+  if not rounding.is_within_limit(kick, limit) {
     fail @input.error_at(offset, "kick is beyond this limit")
   }
 

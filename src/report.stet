@@ -4,9 +4,10 @@ import ./elements { Element, Kind, Knob }
 import ./instructions { Instruction }
 import ./labels { Labeler }
 import ./optics { Beam, Transfer }
+import ./rounding
 import ./steering { Plan }
 import ./tracking { Reading }
-import ./units { Micrometers, Quantity, kick_text, meters_text, six_places }
+import ./units { Micrometers, Quantity, meters_text, six_places }
 
 // Lists every element, in the order that the beam meets them.
 pub fn expanded(name: Str, line: [Element]) -> Text {
@@ -83,7 +84,11 @@ pub fn steered(plan: Plan) -> Text {
   var settings: List<List<Text>> = [["kicker", "now (mrad)", "new (mrad)"]]
   for proposal in plan.proposals {
     kicker = proposal.kicker
-    settings.push([kicker.name, kick_text(kicker.milliradians()), proposal.printed])
+    settings.push([
+      kicker.name,
+      rounding.print_milliradians(kicker.milliradians()),
+      proposal.kick.text,
+    ])
   }
 
   var positions: List<List<Text>> = [["monitor", "now (mm)", "want (mm)", "after (mm)"]]
@@ -99,7 +104,7 @@ pub fn steered(plan: Plan) -> Text {
   var text = "{unicode.format_table(settings, [:left, :right, :right])}\n"
   text.add("{unicode.format_table(positions, [:left, :right, :right, :right])}\n")
   text.add("rms miss: {six_places(plan.rms_now)} mm now, {six_places(plan.rms_after)} mm after\n")
-  at_limit = plan.proposals.filter(proposal => proposal.is_at_limit())
+  at_limit = plan.proposals.filter(proposal => proposal.is_at_limit)
   if not at_limit.is_empty() {
     text.add("at limit: {at_limit.map(proposal => proposal.kicker.name).join(" ")}\n")
   }

@@ -7,6 +7,7 @@ import ./least_squares { Bounds, Equation }
 import ./magnet_settings { Settings }
 import ./optics { Beam }
 import ./responses
+import ./rounding
 import ./tracking
 import ./wide { Wide }
 
@@ -117,7 +118,8 @@ fn best_settings(free: [Kicker], equations: [Equation]) -> List<Proposal> {
 fn room(kicker: Kicker) -> Bounds {
   now = kicker.milliradians()
   if not now.is_finite() { fail Overflow {} }
-  Bounds { low: -kicker.reach() - now, high: kicker.reach() - now }
+  reach = rounding.reach_in_milliradians(kicker.limit)
+  Bounds { low: -reach - now, high: reach - now }
 }
 
 fn applied(settings: Settings, proposals: [Proposal]) -> Settings {
@@ -127,7 +129,7 @@ fn applied(settings: Settings, proposals: [Proposal]) -> Settings {
   }
 
   var changed = copy settings
-  for proposal in proposals { changed[proposal.kicker.name] = proposal.kick }
+  for proposal in proposals { changed[proposal.kicker.name] = proposal.kick.radians }
   changed
 }
 

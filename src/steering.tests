@@ -78,7 +78,7 @@ fn check_steering(
   plan =
     plan_for(beamline_text(line, dials, step_sizes), text, off_axis, settings, ["held"], penalty)
   expect plan.proposals.map(proposal => proposal.kicker.name) == names
-  printed = plan.proposals.filter_map(proposal => proposal.printed.to_float())
+  printed = plan.proposals.filter_map(proposal => proposal.kick.text.to_float())
   best = model.best()
   for i in 0..3 {
     if step_sizes[i] is some(step) {
@@ -175,7 +175,7 @@ test "a kicker that can't move the beam at any goal keeps its setting" (
     beamline x (h2 gap {items} magnify screen cells screen)
     """
   plan = plan_for(line, "screen[1] seen={seen}mm weight={weight}\nscreen[2] seen=1mm")
-  expect plan.proposals[1].printed == "{now}.000000"
+  expect plan.proposals[1].kick.text == "{now}.000000"
 }
 
 type UnstablePower = Int where 11 <= it <= 30  // This is in tenths.
@@ -206,7 +206,7 @@ test "an unstable line gets its best settings, however much it magnifies" (
   path = List.filled(2, 0.0) + wants
   for i, proposal in plan.proposals {
     kick = (path[i / 2 + 2] - trace * path[i / 2 + 1] + path[i / 2]) / r12
-    expect (proposal.kick * 1000.0).is_near(kick / 2.0, 6e-7)
+    expect (proposal.kick.radians * 1000.0).is_near(kick / 2.0, 6e-7)
   }
 }
 

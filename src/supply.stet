@@ -1,7 +1,8 @@
 // The steps that a kicker's power supply moves in. Floats would lose ties, so angles here are exact
-// numbers of nanoradians. One nanoradian is 0.000001 mrad, the last place that's printed.
+// numbers of nanoradians.
 import big { Integer }
 import decimal
+import ./rounding { PrintedKick }
 import ./units { AngleUnit, Quantity }
 
 // A step is `numerator / denominator` nanoradians. `radians` is only for showing it.
@@ -48,7 +49,7 @@ spec fn StepSize.distance(self, count: Int, nanoradians: Int) -> Int {
 // The text is that of an angle within half a nanoradian of a whole number of steps.
 pub spec fn StepSize.can_give(self, printed: Str) -> Bool {
   any count: Integer, angle: Integer {
-    printed == milliradians_text(angle)
+    printed == rounding.print_nanoradians(angle)
       and 2 * @distance(count.value(), angle.value()) <= @denominator.value()
   }
 }
@@ -69,20 +70,17 @@ pub fn StepSize.nearest_count(self, nanoradians: Integer) -> Integer {
 }
 
 // Returns the angle of that many steps, to the nearest nanoradian.
-pub fn StepSize.times(self, count: Integer) -> Integer {
+fn StepSize.times(self, count: Integer) -> Integer {
   claim 2 * @distance(count.value(), result.value()) <= @denominator.value()
 
   count.mul(@numerator).div_rounded(@denominator, :half_up) else panic("a denominator isn't 0")
 }
 
-// Reads a finite number of mrad that was printed to six places.
-pub fn nanoradians_of(printed: Str) -> Integer { integer(printed.replace(".", "")) }
+// Returns the kick of that many steps, or none for an overflow.
+pub fn StepSize.kick(self, count: Integer) -> PrintedKick? {
+  claim if result is some(kick) { @can_give(kick.text) }
 
-// Prints an angle in mrad, to six places.
-pub fn milliradians_text(nanoradians: Integer) -> Text {
-  sign = if nanoradians.negative { "-" } else { "" }
-  digits = nanoradians.magnitude.decimal().pad_start(7, '0')
-  "{sign}{digits[..digits.size - 6]}.{digits[digits.size - 6..]}"
+  rounding.from_nanoradians(@times(count))
 }
 
 fn power_of_ten(exponent: Size) -> Integer { Integer.from_int(10).pow(exponent) }

@@ -11,12 +11,6 @@ test "a step is at least 0.000001 mrad, exactly as it's written" {
   expect read_step(too_little) is none
 }
 
-test "nanoradians are printed and read as mrad to six places" (nanoradians: Int) {
-  printed = decimal.text(nanoradians, 6)
-  expect milliradians_text(Integer.from_int(nanoradians)) == printed
-  expect nanoradians_of(printed) == Integer.from_int(nanoradians)
-}
-
 // Returns `scale` times the arctangent of 1/n.
 fn scaled_arctangent(n: Int, scale: Integer) -> Integer {
   var sum = Integer.from_int(0), power = Integer.from_int(n)

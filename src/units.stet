@@ -106,22 +106,6 @@ pub fn Angle.is_acute(self) -> Bool {
   @number.abs() < @unit.right_angle and @radians().abs() < pi / 2.0
 }
 
-// Returns an angle's size in radians, rounded to 0.000001 mrad.
-pub fn rounded_size(angle: F64) -> F64 {
-  nanoradians = angle.abs() * 1e9
-  if nanoradians >= 1e16 { return angle.abs() }  // Floats are already coarser than that here.
-
-  (nanoradians + shortfall(nanoradians)).round() / 1e9
-}
-
-// Prints a kick in mrad to six places, rounded as it is for comparing with a limit.
-pub fn kick_text(milliradians: F64) -> Text {
-  six_places(milliradians + milliradians.sign() * shortfall(milliradians.abs() * 1e6) / 1e6)
-}
-
-// Converting a unit can leave a half this far short, and it still has to round away from zero.
-fn shortfall(nanoradians: F64) -> F64 { min(nanoradians * 1e-15, 0.01) }
-
 // Prints a value in meters or radians to nine digits, in a form that `read` accepts.
 pub fn Quantity.show(self, value: F64) -> Text {
   match self {
