@@ -14,6 +14,13 @@ const label_ends = ascii_set_where(c => c.is_space() or c == '#')
 // `reading` is the monitor's place among a prediction's readings. Positions are in meters.
 pub data Goal { label: Text, reading: Size, seen: F64? = none, want: F64 = 0.0, weight: F64 = 1.0 }
 
+pub fn Goal.want_millimeters(self) -> F64 { @want * 1000.0 }
+
+// The beam is where it was seen, or else where it's `predicted`, in mm.
+pub fn Goal.now_millimeters(self, predicted: F64) -> F64 {
+  if @seen is some(seen) { seen * 1000.0 } else { predicted }
+}
+
 // Returns the goals in beam order. A ParseError's offset is from the start of its line.
 pub fn parse(text: Str, program: [Instruction]) -> List<Goal> {
   monitors = LabelIndex(program)

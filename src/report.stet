@@ -4,6 +4,7 @@ import ./elements { Element, Kind, Knob }
 import ./instructions { Instruction }
 import ./labels { Labeler }
 import ./optics { Beam, Transfer }
+import ./outcomes { Assessment }
 import ./rounding
 import ./steering { Plan }
 import ./tracking { Reading }
@@ -91,8 +92,9 @@ pub fn steered(plan: Plan) -> Text {
     ])
   }
 
+  Assessment { outcomes, rms_now, rms_after, is_worse } = plan.assessment
   var positions: List<List<Text>> = [["monitor", "now (mm)", "want (mm)", "after (mm)"]]
-  for goal in plan.outcomes {
+  for goal in outcomes {
     positions.push([
       goal.label,
       six_places(goal.now),
@@ -103,13 +105,13 @@ pub fn steered(plan: Plan) -> Text {
 
   var text = "{unicode.format_table(settings, [:left, :right, :right])}\n"
   text.add("{unicode.format_table(positions, [:left, :right, :right, :right])}\n")
-  text.add("rms miss: {six_places(plan.rms_now)} mm now, {six_places(plan.rms_after)} mm after\n")
+  text.add("rms miss: {six_places(rms_now)} mm now, {six_places(rms_after)} mm after\n")
   at_limit = plan.proposals.filter(proposal => proposal.is_at_limit)
   if not at_limit.is_empty() {
     text.add("at limit: {at_limit.map(proposal => proposal.kicker.name).join(" ")}\n")
   }
 
-  if plan.makes_miss_worse() { text.add("warning: the new settings make the miss worse\n") }
+  if is_worse { text.add("warning: the new settings make the miss worse\n") }
   text
 }
 

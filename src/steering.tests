@@ -96,8 +96,8 @@ fn check_steering(
   expect warns(plan) == (model.weighted_rms(kicks) - model.weighted_rms(model.now()) > 0.001)
 
   misses = model.misses(kicks)
-  expect plan.outcomes.size == misses.size
-  for i, row in plan.outcomes {
+  expect plan.assessment.outcomes.size == misses.size
+  for i, row in plan.assessment.outcomes {
     expect (row.after - row.want).is_near(misses[i].1.float(), 1e-9)
   }
 }
