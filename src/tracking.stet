@@ -62,18 +62,13 @@ pub fn predict(program: [Instruction], settings: Settings, incoming: Beam) -> Li
 }
 
 fn advance(beam: Beam, instruction: Instruction, settings: Settings) -> Beam {
-  if transfer_of(instruction, settings) is some(transfer) { transfer.apply(beam) } else { beam }
-}
-
-// Returns none for a monitor, which does nothing to the beam.
-pub fn transfer_of(instruction: Instruction, settings: Settings) -> Transfer? {
   match instruction.action {
-    :map(transfer) => transfer
+    :map(transfer) => transfer.apply(beam)
     :adjust(knob) => {
       strength = settings.get(instruction.name()) else knob.nominal
-      knob.family.transfer(instruction.length(), strength)
+      knob.family.transfer(instruction.length(), strength).apply(beam)
     }
-    :read => none
+    :read => beam
   }
 }
 
