@@ -154,6 +154,10 @@ fn triangle(equations: [Equation], count: Size) -> List<Row> {
   rows
 }
 
+// The share of a number that may be rounding error after one rotation's few operations. It's much
+// less than `line_error` in wide_optics.stet, which has to allow for millions of products in a row.
+const rotation_error = 1e-30
+
 // Mixes two rows so that `lower[column]` is 0. That never changes the sum of their squared misses.
 //
 // Any column that's in proportion to that one has to get exactly 0 too. In a huge row, even a
@@ -166,7 +170,7 @@ simd fn rotate(edit upper: [Wide], edit lower: [Wide], column: Int) {
   for i in 0..upper.size {
     (a, b) = (upper[i], lower[i])
     upper[i] = cosine.times(a).plus(sine.times(b))
-    lower[i] = cosine.times(b).plus_or_cancel(sine.times(a).negated(), 1e-30)
+    lower[i] = cosine.times(b).plus_or_cancel(sine.times(a).negated(), rotation_error)
   }
 
   lower[column] = Wide(0.0)

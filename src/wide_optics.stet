@@ -14,12 +14,12 @@ pub fn ray(position: F64, angle: F64) -> Ray {
 }
 
 // The share of a number that may be rounding error, by the end of the longest line.
-const rounding = 1e-24
+const line_error = 1e-24
 
 pub inline fn Ray.plus(self, other: Ray) -> Ray {
   Ray {
-    position: @position.plus_or_cancel(other.position, rounding),
-    angle: @angle.plus_or_cancel(other.angle, rounding),
+    position: @position.plus_or_cancel(other.position, line_error),
+    angle: @angle.plus_or_cancel(other.angle, line_error),
   }
 }
 
