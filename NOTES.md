@@ -47,7 +47,6 @@ None.
   that first, then for its limit of elements, and then against its declared `length`.
 
 ### What's printed
-- The copies of a repeated monitor are numbered in beam order, as `M[1]` and `M[2]`.
 - `expand` and `compile` count each piece of a split drift as an element.
 - `compile` prints a kick, a limit or a step to nine digits, and not rounded to 0.000001 mrad.
 - A line with no monitors is valid, and its prediction is just the table's heading.

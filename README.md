@@ -1,11 +1,46 @@
 # beamline
 
-Compiles an accelerator beamline to transfer maps. It expands nested, repeated and reversed
-sections, places monitors, and premultiplies each fixed stretch. What's left is a short program that
-predicts the monitors' readings for any setting of the adjustable magnets. It also finds the kicker
-settings that steer the beam to where you want it.
+`beamline` is a command for the operators of a particle accelerator. You describe a line of magnets
+and beam position monitors in a text file. It then predicts where the beam will be at each monitor
+for any setting of the adjustable magnets, and finds the settings of the steering magnets, or
+kickers, that bring the beam to where you want it.
 
-Build it with `stet build -o tmp/beamline`, and put that file on your PATH.
+## Getting started
+
+Build it with `stet build -o tmp/beamline`, and put that file on your PATH. Run the commands below
+from this folder.
+
+### 1. Describe the line
+
+A file defines each element once, groups the elements into sections, and puts those together as the
+beamline. This is examples/transfer.beam:
+
+    drift gap  length=250mm
+    drift long length=2m
+    quad  QF   length=500mm k=0.9
+    quad  QD   length=500mm k=-0.9
+    bend  B    length=1.5m angle=3deg edge=1.5deg
+
+    adjustable kicker H1 length=200mm kick=0mrad limit=2mrad
+    adjustable kicker H2 length=200mm kick=0mrad limit=2mrad
+    adjustable quad   QM length=600mm k=0.2
+
+    monitor BPM
+    monitor SCREEN at=3.5m  # This one splits the second long drift.
+
+    line cell length=5m (QF gap B gap QD gap B gap)
+    line arc (4*cell BPM 2*cell)
+
+    beamline transfer length=67m (H1 long H2 long QM arc -arc long BPM)
+
+A `drift` is empty space, a `quad` focuses or defocuses the beam, and a `bend` turns it. `4*cell`
+repeats a section, and `-arc` runs through one backward. The `adjustable` magnets are the ones that
+you can set later.
+
+### 2. See what it compiles to
+
+`compile` expands the sections, places the monitors, and multiplies each stretch of fixed elements
+into one matrix, called a `map`. What's left is the short program that predictions run:
 
     $ beamline compile examples/transfer.beam
     transfer: 107 elements in 13 steps, 67.000000 m
@@ -24,6 +59,14 @@ Build it with `stet build -o tmp/beamline`, and put that file on your PATH.
     45.000000  67.000000  map     [-0.996879755 -4.75430856; 0.504742093 1.40408073]  # gap ... long, 33 elements
     67.000000  67.000000  read    BPM[3]
 
+The copies of a repeated monitor are numbered in beam order, as `BPM[1]`, `BPM[2]` and so on. To
+list every element instead, run `beamline expand examples/transfer.beam`.
+
+### 3. Predict the readings
+
+`predict` prints the beam's position and angle at each monitor. Here two magnets are set, and the
+beam comes in 1 mm off center:
+
     $ beamline predict examples/transfer.beam --set H1=0.5mrad --set QM=0.35 --position 1mm
     monitor     at (m)  position (mm)  angle (mrad)
     SCREEN    3.500000       2.700000      0.500000
@@ -31,25 +74,10 @@ Build it with `stet build -o tmp/beamline`, and put that file on your PATH.
     BPM[2]   45.000000      -4.622027      1.350849
     BPM[3]   67.000000      -1.814748     -0.436230
 
-A `map` multiplies (position; angle), in meters and radians, by its matrix, and then adds any fixed
-kicks, which are shown as `+ [position; angle]`. `--position` and `--angle` describe the incoming
-beam, and are 0 by default. If either is given more than once, the last counts.
-`beamline expand FILE` lists every element, and FILE may be `-`.
+### 4. Steer the beam
 
-If any map or reading overflows, the whole prediction is refused, even the readings before it.
-
-A reading that's lost to rounding isn't flagged. A line that magnifies the beam hugely and then
-shrinks it again loses about two of its 16 digits for each factor of ten, so about four are left at
-a million times, and none at 100 million.
-
-The exit code is 1 for a mistake in the beamline or a result that overflows, 2 for a wrong option,
-setting or goal or a file that can't be read, and 3 if the output can't be written. It's 102 if
-memory can't be allocated, and 141 if the output's reader goes away, as after `| head`.
-
-## Steering the beam
-
-`beamline steer FILE GOALS` finds the kickers' settings. To center a beam, list where it was seen.
-This is examples/measured.goals:
+`beamline steer FILE GOALS` finds the kickers' settings. To center a beam, list where it was seen in
+a file of goals. This is examples/measured.goals:
 
     # Positions that were measured in transfer.beam, with both kickers off.
     BPM[1] seen=3.3mm weight=3  # The gap is narrow here.
@@ -70,76 +98,29 @@ Then run:
 
     rms miss: 2.146315 mm now, 0.009884 mm after
 
-"After" comes from the new settings as they're printed, which `predict` accepts, as in
-`--set H1=-0.770708mrad`. The rms is unweighted. If any new settings are at their limits, another
-line names those kickers, as in `at limit: H1 H2`. A goal that's out of reach isn't an error.
+The first table has the settings to apply, and the second says where they should put the beam.
+`predict` accepts them as they're printed, as in `--set H1=-0.770708mrad`.
 
-Rounding the settings to whole steps, or on an unstable line even to six places, can leave the beam
-further off than it is now. If the weighted rms miss, √(Σ(`weight` × miss)² / Σ `weight`²), is more
-than 0.001 mm larger after, the output ends with this line, and the exit code is still 0:
+## What you can rely on
 
-    warning: the new settings make the miss worse
+Some of the program's rules are proved, which means that they hold for every beamline, in every run
+that finishes. The rest are only tested.
 
-GOALS has 1 to 1,000 monitors, one on each line, named just as `predict` prints them. Blank lines
-and `#` comments are skipped. Either file may be `-`, but not both. Leave a broken monitor out of
-GOALS: without `seen`, its prediction is used as if it had been measured.
+It's proved that the expanded elements come in the order that you described, and that their lengths
+add up exactly. Each monitor is placed just where you asked, or refused. No map swallows a monitor
+or an adjustable magnet, and a setting can't change a reading upstream of its magnet. Steering
+proposes settings only for the adjustable kickers that you haven't held, and checks each against its
+limit.
 
-| Parameter | Meaning | Default |
-|-|-|-|
-| `seen` | The position that's measured now. Steering adds the predicted change to it | The prediction |
-| `want` | The position that's wanted | 0 |
-| `weight` | A positive number, at most 1,000,000, that multiplies the miss | 1 |
+The magnets' formulas, the arithmetic on matrices and the size of its rounding errors are only
+tested. So are reading the files and options, and printing the answers. That `steer` finds the best
+settings, and is right about what they'll do, is tested against a separate model, and isn't proved.
 
-`--set`, `--position` and `--angle` describe the machine now, as for `predict`. The free kickers are
-the beamline's adjustable ones, except those that a `--hold NAME` names, and there have to be 1 to
-300. Copies of a kicker count once. Every other magnet stays as it is.
+[Proofs and tests in full](#proofs-and-tests-in-full), at the end of this page, has the exact list.
 
-Of all the settings within the limits, `steer` chooses the one with the least sum of (`weight` ×
-miss in mm)² for each goal, and (P × change in mrad)² for each free kicker. P is `--penalty`, which
-is at least 0.001 and is that by default. The last one given counts. Raise it to stop kickers
-fighting over noise. An overflow, even at a monitor with no goal, refuses the whole answer.
-
-A kicker that can't move the beam at any goal keeps its setting, whatever the weights. One that
-moves it by less than 1e-12 mm per mrad at every goal counts as such a kicker.
-
-If a kicker's power supply moves in steps, give it a `step`, such as `step=0.01mrad`. `steer` first
-finds the settings as above, to six places. Then each free kicker with a step gets the nearest
-setting within its limit that's a whole number of steps, even if steering would have left it alone.
-So with that step, H1 above would get -0.770000, and "after" and its rms would come from that.
-- Steps count from 0, either way, and not from the setting now. A tie goes away from zero.
-- Each kicker is rounded by itself, and no other makes up the difference, so the sum may no longer
-  be the least.
-- `at limit:` also names a kicker whose next whole step away from zero would be beyond its limit. So
-  a kicker whose step is larger than its limit gets 0, and is named.
-
-With 300 kickers and 1,000 goals it took under a second, on stable and unstable lines, however many
-were at their limits. On lines of 20,000,000 elements it took up to 5 s and 3.6 GB. Where a line
-magnifies the beam by more than about 1e10, rounding can keep `steer` from the best settings, and
-past about 1e150 it usually overflows.
-
-## Describing a line
+## The beamline file
 
 A file describes one transverse plane, so write a second file for the other.
-
-This is examples/transfer.beam:
-
-    drift gap  length=250mm
-    drift long length=2m
-    quad  QF   length=500mm k=0.9
-    quad  QD   length=500mm k=-0.9
-    bend  B    length=1.5m angle=3deg edge=1.5deg
-
-    adjustable kicker H1 length=200mm kick=0mrad limit=2mrad
-    adjustable kicker H2 length=200mm kick=0mrad limit=2mrad
-    adjustable quad   QM length=600mm k=0.2
-
-    monitor BPM
-    monitor SCREEN at=3.5m  # This one splits the second long drift.
-
-    line cell length=5m (QF gap B gap QD gap B gap)
-    line arc (4*cell BPM 2*cell)
-
-    beamline transfer length=67m (H1 long H2 long QM arc -arc long BPM)
 
 | Statement | Parameters | Meaning |
 |-|-|-|
@@ -165,6 +146,8 @@ This is examples/transfer.beam:
   beamline doesn't use that kicker. It only changes what `steer` proposes: a `kick` or a `--set`
   needn't be a whole number of steps, and is used as it's given. `compile` ends the kicker's row
   with it, as in `, step=0.0001rad`.
+- A monitor with `at` goes after any elements of no length at the same distance, so it sees their
+  kicks. Several at one distance keep the file's order.
 - A `quad` of no length is valid, but does nothing. For a thin one, use a `lens`.
 - A bend's `edge` must be less than 90 degrees either way, in any unit, even if the beamline doesn't
   use that bend. So a rectangular magnet turns by less than 180 degrees. `angle` itself has no bound.
@@ -174,6 +157,86 @@ This is examples/transfer.beam:
   isn't 1, divide all four entries by that.
 - Lengths are in `m`, `cm`, `mm` or `um`, and must be whole micrometers. Angles are in `rad`,
   `mrad`, `urad` or `deg`. Line breaks are free, and `#` starts a comment.
+
+## Compiling and predicting
+
+A `map` multiplies (position; angle), in meters and radians, by its matrix, and then adds any fixed
+kicks, which are shown as `+ [position; angle]`.
+
+`--position` and `--angle` describe the incoming beam, and are 0 by default. If either is given more
+than once, the last counts. In every command, FILE may be `-`, for standard input.
+
+If any map or reading overflows, the whole prediction is refused, even the readings before it.
+
+A reading that's lost to rounding isn't flagged. A line that magnifies the beam hugely and then
+shrinks it again loses about two of its 16 digits for each factor of ten, so about four are left at
+a million times, and none at 100 million.
+
+## Steering
+
+### The goals
+
+GOALS has 1 to 1,000 monitors, one on each line, named just as `predict` prints them. Blank lines
+and `#` comments are skipped. Either file may be `-`, but not both. Leave a broken monitor out of
+GOALS: without `seen`, its prediction is used as if it had been measured.
+
+| Parameter | Meaning | Default |
+|-|-|-|
+| `seen` | The position that's measured now. Steering adds the predicted change to it | The prediction |
+| `want` | The position that's wanted | 0 |
+| `weight` | A positive number, at most 1,000,000, that multiplies the miss | 1 |
+
+### How the settings are chosen
+
+`--set`, `--position` and `--angle` describe the machine now, as for `predict`. The free kickers are
+the beamline's adjustable ones, except those that a `--hold NAME` names, and there have to be 1 to
+300. Copies of a kicker count once. Every other magnet stays as it is.
+
+Of all the settings within the limits, `steer` chooses the one with the least sum of (`weight` ×
+miss in mm)² for each goal, and (P × change in mrad)² for each free kicker. P is `--penalty`, which
+is at least 0.001 and is that by default. The last one given counts. Raise it to stop kickers
+fighting over noise. An overflow, even at a monitor with no goal, refuses the whole answer.
+
+A kicker that can't move the beam at any goal keeps its setting, whatever the weights. One that
+moves it by less than 1e-12 mm per mrad at every goal counts as such a kicker.
+
+### Reading the answer
+
+"After" comes from the new settings as they're printed. The rms is unweighted. If any new settings
+are at their limits, another line names those kickers, as in `at limit: H1 H2`. A goal that's out of
+reach isn't an error.
+
+Rounding the settings to whole steps, or on an unstable line even to six places, can leave the beam
+further off than it is now. If the weighted rms miss, √(Σ(`weight` × miss)² / Σ `weight`²), is more
+than 0.001 mm larger after, the output ends with this line, and the exit code is still 0:
+
+    warning: the new settings make the miss worse
+
+### Power supplies that move in steps
+
+If a kicker's power supply moves in steps, give it a `step`, such as `step=0.01mrad`. `steer` first
+finds the settings as above, to six places. Then each free kicker with a step gets the nearest
+setting within its limit that's a whole number of steps, even if steering would have left it alone.
+So with that step, H1 in the example would get -0.770000, and "after" and its rms would come from
+that.
+- Steps count from 0, either way, and not from the setting now. A tie goes away from zero.
+- Each kicker is rounded by itself, and no other makes up the difference, so the sum may no longer
+  be the least.
+- `at limit:` also names a kicker whose next whole step away from zero would be beyond its limit. So
+  a kicker whose step is larger than its limit gets 0, and is named.
+
+### Speed and accuracy
+
+With 300 kickers and 1,000 goals it took under a second, on stable and unstable lines, however many
+were at their limits. On lines of 20,000,000 elements it took up to 5 s and 3.6 GB. Where a line
+magnifies the beam by more than about 1e10, rounding can keep `steer` from the best settings, and
+past about 1e150 it usually overflows.
+
+## Exit codes
+
+The exit code is 1 for a mistake in the beamline or a result that overflows, 2 for a wrong option,
+setting or goal or a file that can't be read, and 3 if the output can't be written. It's 102 if
+memory can't be allocated, and 141 if the output's reader goes away, as after `| head`.
 
 ## How large a line can be
 
@@ -191,7 +254,9 @@ more. With names of one or two characters, the peaks were:
 | Fixed and adjustable magnets in turn | 1.1 GB | 4.1 GB | 2.4 GB |
 | Only monitors | 0.8 GB | 3.0 GB | 8.3 GB |
 
-## What's proved
+## Proofs and tests in full
+
+### What's proved
 
 These rules hold for every beamline, in every run that finishes. None says how long a run takes, or
 that it fits in memory. Reading the text of files, options and numbers, and printing the answers,
@@ -249,29 +314,32 @@ its positions, rms and warning are right. When it does answer:
 - Rounding to steps finds the nearest whole number of them, and a tie goes away from zero. That
   `steer` proposes that number, or the next toward zero if it would pass the limit, is only tested.
 
-## What's only tested
+### What's only tested
 
 - Parsing the file and the command line, passing each stage's result to the next in src/main.stet,
-  printing, and the exit codes. The tests run this page's examples, and compare all of their output.
-- That a bend is refused just when its `edge`, as it's written in any unit, is 90 degrees or more.
-- The magnets' formulas: a quad's against its equation of motion, and a bend's, in both directions,
-  against a particle that's traced by geometry. A rectangular bend has to act as a drift.
-- That the reduced program agrees, up to float rounding, with a model that walks the beam through
+  printing, and the exit codes are tested by running the commands. The tests run this page's
+  examples, and compare all of their output.
+- A quad's formula is compared with its equation of motion, and a bend's, in both directions, with a
+  particle that's traced by geometry. A rectangular bend has to act as a drift.
+- The reduced program has to agree, up to float rounding, with a model that walks the beam through
   every element while several magnets are set. No limit on that rounding is proved.
-- That `steer` finds the least sum, and the positions that it gives. It's compared with a model that
-  tries every way to put three kickers at their limits, at any weight, and with a formula for
-  unstable lines. It computes with about 32 digits, since large weights magnify rounding, but no
-  limit on that rounding is proved.
-- That a kicker that can't move the beam at any goal keeps its setting.
-- That the warning is printed just when the weighted rms miss rises by more than 0.001 mm.
-- Which kickers `at limit:` names, and that a kick is printed alike whatever its unit.
-- That unstable lines of 300 kickers are steered within seconds.
-- That `predict` accepts the settings for 300 kickers, with and without steps, and agrees on where
-  they put the beam.
-- That a `step` is refused just when it's bad, and never changes what `predict` prints.
-- That twenty million elements, or sections nested a million deep, neither crash nor stall the tool.
+- The least sum that `steer` finds, and the positions that it gives, are compared with a model that
+  tries every way to put three kickers at their limits, at any weight. Its settings for unstable
+  lines are compared with a formula. It computes with about 32 digits, since large weights magnify
+  rounding, but no limit on that rounding is proved.
 
-## What's checked at run time
+These rules are only tested too:
+- A bend is refused just when its `edge`, as it's written in any unit, is 90 degrees or more.
+- A kicker that can't move the beam at any goal keeps its setting.
+- The warning is printed just when the weighted rms miss rises by more than 0.001 mm.
+- `at limit:` names the right kickers, and a kick is printed alike whatever its unit.
+- Unstable lines of 300 kickers are steered within seconds.
+- `predict` accepts the settings for 300 kickers, with and without steps, and agrees on where they
+  put the beam.
+- A `step` is refused just when it's bad, and never changes what `predict` prints.
+- Twenty million elements, or sections nested a million deep, neither crash nor stall the tool.
+
+### What's checked at run time
 
 A declared `length`, that a monitor has no length, that every bend's `edge` is under 90 degrees, and
 that every matrix and reading printed is finite, are checked on every run. So is that each `kick`

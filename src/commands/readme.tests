@@ -28,7 +28,7 @@ test "README.md's commands print what it shows" with scenarios {
 
 test "README.md's listing is the example file" {
   (_, some(rest)) = readme.cut_text("This is examples/transfer.beam:") else panic("it's not listed")
-  (listing, _) = rest.cut_text("\n| Statement")
+  (listing, _) = rest.cut_text("\nA `drift` is")
   statements = transfer_beam.lines().filter(row => not row.starts_with("#")).join("\n")
   expect listing.replace("\n    ", "\n").trim() == statements.trim()
 }
